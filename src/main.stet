@@ -1,0 +1,28 @@
+// The Bigger Lobster: a building game that players reach over TCP, a line at a time.
+import cli
+import net
+import system
+import tasks
+import server/listener
+import ./state { Shared }
+import ./talk
+
+data Options is cli.Cli {
+  listen: net.Address,  // where players connect
+}
+
+fn main() {
+  system.private_file_modes()
+  Options { listen: address } = cli.read<Options>("bigger-lobster")
+  with Shared = state.new() {
+    has_listened = listener.serve(
+      address.host,
+      address.port,
+      talk.options,
+      port => Console.line("listening on {address.line_with_port(port)}"),
+      connection => talk.handle_connection(edit connection),
+      talk.send_goodbye,
+    )
+    if not has_listened { tasks.quit(1) }
+  }
+}

@@ -1,0 +1,64 @@
+// Handles one connection: it runs each line as a command, and sends whatever is in the outbox.
+import net
+import shared_state
+import tasks
+import server/listener
+import ./command
+import ./mail { ClientId }
+import ./state { Shared }
+
+const max_line_size = 256
+
+pub const options: listener.Options = listener.Options {
+  idle_timeout: 30m,
+  shutdown_timeout: 4s,
+  files_per_connection: 0,
+  memory_per_connection: 128 << 10,  // a full outbox, and a game
+  limits: tasks.Limits { cpu: :per_slice(10s), memory: 4 << 20 },
+}
+
+// However a connection ends, its Visit is dropped.
+unique type Visit { client: ClientId } cleanup disconnect(client)
+
+fn disconnect(client: ClientId) {
+  shared_state.change(Shared, (state, _) => state.disconnect(client))
+}
+
+pub fn handle_connection(edit connection: listener.Connection) {
+  visit = Visit { client: shared_state.change(Shared, (state, tx) => state.connect(edit tx)) }
+  loop {
+    outbox = shared_state.change(Shared, (state, _) => state.mail.collect(visit.client))
+    connection.send(outbox.text)
+    if outbox.is_last { return }
+
+    connection.mark_idle()
+    line = connection.read_line_or(
+      max_line_size,
+      mail.bell(visit.client),
+      () => shared_state.read(Shared, state => state.mail.is_waiting_for(visit.client)),
+    ) else continue
+    if not line.trim().is_empty() { run_line(visit.client, line) }
+  }
+}
+
+fn run_line(client: ClientId, line: [u8]) {
+  shared_state.change(
+    Shared,
+    (state, tx) => state.run(edit tx, client, command.parse(line)),
+  ) catch e {
+    shared_state.change(
+      Shared,
+      (state, tx) => state.mail.send(edit tx, client, "Sorry, {e.reason}"),
+    )
+  }
+}
+
+pub fn send_goodbye(socket: net.Conn, reason: listener.EndReason) {
+  match reason {
+    :full => _ = Net.write(socket, "The server is full. Try again later.\n")
+    :draining => _ = Net.write(socket, "The server is shutting down. Goodbye.\n")
+    :idle => _ = Net.write(socket, "You've been quiet for too long. Goodbye.\n")
+    :too_long => _ = Net.write(socket, "That line is too long. Goodbye.\n")
+    :stopped(_) | :closed | :aborted => {}
+  }
+}
