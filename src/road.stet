@@ -1,0 +1,106 @@
+// The highway, what stands beside it, and what can be seen from where. Heights are in feet, and the
+// ground runs straight from each mile marker to the next.
+
+pub const miles = 72
+pub const max_ground = 80
+pub const eye_height = 5
+pub const billboard_height = 30
+pub const first_height = 10  // A plot comes with a statue this tall.
+pub const max_height = 150
+pub const max_owners = 4
+
+pub type Mile = Int where 0 <= it < miles
+pub type Ground = Int where 0 <= it <= max_ground
+pub type Height = Int where first_height <= it <= max_height
+
+// An owner's position in the game's list of owners.
+pub type Seat = Int where 0 <= it < max_owners
+
+pub data Statue { owner: Seat, height: Height }
+pub type Roadside = nothing | billboard | statue(Statue)
+pub data Spot { ground: Ground, roadside: Roadside = :nothing }
+pub data Road { spots: [Spot; miles] }
+
+pub fn Road.statue_at(self, mile: Mile) -> Statue? {
+  if @spots[mile].roadside is :statue(statue) { statue } else { none }
+}
+
+// The highest point of a spot, measured from sea level.
+pub fn Spot.skyline(self) -> Int {
+  @ground + match @roadside {
+    :nothing => 0
+    :billboard => billboard_height
+    :statue(statue) => statue.height
+  }
+}
+
+// The claims' own account of sight, which shares no function with the code.
+spec fn top_of(spot: Spot) -> Int {
+  if spot.roadside is :statue(statue) { return spot.ground + statue.height }
+  if spot.roadside is :billboard { spot.ground + billboard_height } else { spot.ground }
+}
+
+spec fn is_between(mile: Int, a: Int, b: Int) -> Bool { a < mile < b or b < mile < a }
+
+// The sight line's height over `mile` is the average of its two ends, weighted by nearness.
+spec fn line_clears(road: Road, from: Mile, to: Mile, mile: Mile) -> Bool {
+  eye = road.spots[from].ground + eye_height
+  tip = top_of(road.spots[to])
+  top_of(road.spots[mile]) * (to - from).abs() < eye * (to - mile).abs() + tip * (mile - from).abs()
+}
+
+// There's a statue at `to`, and the straight line from a traveler's eye at `from` to its tip passes
+// above every hill, billboard and statue in between.
+pub spec fn is_in_view(road: Road, from: Mile, to: Mile) -> Bool {
+  road.spots[to].roadside is :statue(_) and from != to and every mile in 0..miles {
+    if is_between(mile, from, to) { line_clears(road, from, to, mile) }
+  }
+}
+
+pub fn Road.can_see(self, from: Mile, to: Mile) -> Bool {
+  claim result == is_in_view(self, from, to)
+
+  if from == to or @statue_at(to) is none { return false }
+  eye = @spots[from].ground + eye_height
+  climb = @spots[to].skyline() - eye
+  distance = (to - from).abs()
+  for mile in min(from, to) + 1..max(from, to) {
+    // This compares the slopes from the eye to the obstacle and to the tip, without dividing.
+    if (@spots[mile].skyline() - eye) * distance >= climb * (mile - from).abs() { return false }
+  }
+
+  true
+}
+
+// Nobody sees through something that's as high as both their eye and the statue's tip.
+pub proof fn walls_are_opaque(road: Road, from: Mile, wall: Mile, to: Mile) {
+  require is_between(wall, from, to)
+  require top_of(road.spots[wall]) >= road.spots[from].ground + eye_height
+  require top_of(road.spots[wall]) >= top_of(road.spots[to])
+
+  claim not road.can_see(from, to)
+}
+
+// `after` is `before`, but for the statue at `mile`, which is at least as tall as it was.
+pub spec fn is_raised(before: Road, after: Road, mile: Mile) -> Bool {
+  before.spots[mile].roadside is :statue(was)
+    and after.spots[mile].roadside is :statue(now)
+    and now.owner == was.owner
+    and now.height >= was.height
+    and after.spots[mile].ground == before.spots[mile].ground
+    and every other in 0..miles { other == mile or after.spots[other] == before.spots[other] }
+}
+
+pub fn Road.raise(edit self, mile: Mile, height: Height) {
+  require @statue_at(mile) is some(statue) and statue.height <= height
+
+  claim is_raised(old self, self, mile)
+  claim @statue_at(mile)?.height == height
+
+  // Raising a statue never shrinks the road that it can be seen from.
+  claim every from in 0..miles {
+    if is_in_view(old self, from, mile) { is_in_view(self, from, mile) }
+  }
+
+  if edit @spots[mile].roadside is :statue(statue) { statue.height = height }
+}
