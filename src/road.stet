@@ -91,6 +91,24 @@ pub spec fn is_raised(before: Road, after: Road, mile: Mile) -> Bool {
     and every other in 0..miles { other == mile or after.spots[other] == before.spots[other] }
 }
 
+// If the view from `from` to `to` has changed, the change favors the statue at `mile`.
+pub spec fn favors(before: Road, after: Road, mile: Mile, from: Mile, to: Mile) -> Bool {
+  is_in_view(after, from, to) == is_in_view(before, from, to)
+    or is_in_view(after, from, to) == (to == mile)
+}
+
+pub proof fn raising_helps_only_itself(
+  before: Road,
+  after: Road,
+  mile: Mile,
+  from: Mile,
+  to: Mile,
+) {
+  require is_raised(before, after, mile)
+
+  claim favors(before, after, mile, from, to)
+}
+
 pub fn Road.raise(edit self, mile: Mile, height: Height) {
   require @statue_at(mile) is some(statue) and statue.height <= height
 
