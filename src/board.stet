@@ -1,11 +1,13 @@
 // The part of a game that everyone may see. Whatever is drawn or printed, and whatever a robot
 // decides, comes from a Board, which has no secrets in it.
-import ./road { Mile, Road, Seat, max_owners }
+import ./refusal { Refusal, because }
+import ./road { Height, Mile, Road, Seat, Statue, max_height, max_owners }
 import ./traffic { Traveler }
 
 pub const min_owners = 2
 pub const last_day = 5
 pub const starting_cash = 300
+pub const meal_price = 4
 
 pub type Phase = bidding | building | over
 
@@ -23,4 +25,20 @@ pub fn Board.seats(self) -> List<Seat> { List.filled_by(@names.size, seat => Sea
 
 pub fn Board.is_for_sale(self, mile: Mile) -> Bool {
   @phase is :bidding and @plots.has(mile) and @road.spots[mile].roadside is :nothing
+}
+
+// The richest owners, who share the win if the game is over.
+pub fn Board.leaders(self) -> List<Seat> {
+  @seats().filter(seat => @seats().all(rival => @cash[rival] <= @cash[seat]))
+}
+
+pub fn Board.own_statue(self, seat: Seat, mile: Mile) -> Statue fails Refusal {
+  if @road.statue_at(mile) is some(statue) and statue.owner == seat { return statue }
+  fail because("you have no statue at mile {mile}.")
+}
+
+// How tall the statue would be with `feet` more.
+pub fn taller(statue: Statue, feet: Size) -> Height fails Refusal {
+  Height.of(statue.height + feet)
+    else fail because("the county allows nothing over {max_height} ft.")
 }

@@ -2,17 +2,28 @@
 // plots and traffic still to come.
 import random { Rng }
 import ./auction { Bid }
-import ./board { Board, min_owners, starting_cash }
+import ./board { Board, last_day, meal_price, min_owners, starting_cash }
+import ./plan { Plan, Raise }
 import ./refusal { Refusal, because }
-import ./road { Mile, Seat, Statue, first_height, max_owners, miles }
+import ./road { Mile, Road, Seat, Statue, first_height, max_owners, miles }
 import ./scenery
+import ./traffic { Traveler }
 
-pub type Game { pub readonly board: Board, bids: List<Bid>, later_plots: List<Mile>, rng: Rng }
+pub type Game {
+  pub readonly board: Board,
+  bids: List<Bid> = [],
+  plans: [Plan; max_owners] = [Plan {}, Plan {}, Plan {}, Plan {}],
+  later_plots: List<Mile>,
+  rng: Rng,
+}
   // Nobody is ever in debt, or has promised more than they have.
-  claim every seat in 0..max_owners { @board.cash[seat] >= 0 }
-  claim every bid in @bids {
-    bid.dollars <= @board.cash[bid.seat] and @board.is_for_sale(bid.plot)
-  }
+  claim every seat in 0..max_owners { 0 <= @plans[seat].price() <= @board.cash[seat] }
+  claim every bid in @bids { bid.dollars <= @board.cash[bid.seat] }
+
+  // Every order that's waiting can be carried out.
+  claim every bid in @bids { @board.is_for_sale(bid.plot) }
+  claim every seat in 0..max_owners { plan.fits(@plans[seat], seat, @board.road) }
+  claim @board.phase is :building or every seat in 0..max_owners { @plans[seat] == Plan {} }
 
 pub fn Game.new(take names: List<Text>, seed: Int) -> Game {
   require min_owners <= names.size <= max_owners
@@ -30,7 +41,7 @@ pub fn Game.new(take names: List<Text>, seed: Int) -> Game {
     travelers: scenery.travelers(edit rng),
   }
 
-  Game { board: opening, bids: [], later_plots: copy plots[count..], rng }
+  Game { board: opening, later_plots: copy plots[count..], rng }
 }
 
 // Replaces the owner's earlier bid for this plot, if any. A bid of 0 only withdraws that one.
@@ -96,4 +107,89 @@ spec fn is_settled(before: Board, after: Board, sales: [Bid]) -> Bool {
   }
 
   are_delivered and losers_pay_nothing and statues_stay
+}
+
+// Replaces the owner's earlier order for this statue, if any. Adding 0 feet only cancels that one.
+pub fn Game.raise(edit self, seat: Seat, mile: Mile, feet: Size) fails Refusal {
+  // A plan shows nowhere, and touches nobody else's.
+  claim identical(@board, old @board)
+  claim every other in 0..max_owners { other == seat or @plans[other] == (old @plans)[other] }
+  claim if fails { @plans == old @plans }
+  claim if succeeds and feet > 0 {
+    any raise in @plans[seat].raises { raise.mile == mile and raise.to == raise.from + feet }
+  }
+
+  if @board.phase is not :building { fail because("building starts after the auction.") }
+  statue = @board.own_statue(seat, mile)
+  var draft = @plans[seat]
+  draft.raises.retain(raise => raise.mile != mile)
+  if feet > 0 {
+    draft.raises.push(Raise { mile, from: statue.height, to: board.taller(statue, feet) })
+  }
+
+  @adopt(seat, draft)
+}
+
+fn Game.adopt(edit self, seat: Seat, take draft: Plan) fails Refusal {
+  proved require @board.phase is :building and plan.fits(draft, seat, @board.road)
+
+  if draft.price() > @board.cash[seat] {
+    fail because(
+      "that would bring your bill to ${draft.price()}, and you have ${@board.cash[seat]}."
+    )
+  }
+
+  @plans[seat] = draft
+}
+
+// Only `seat` may be shown this.
+pub fn Game.plan_of(self, seat: Seat) -> Plan { @plans[seat] }
+
+// What happened on a day. All of it is public once the day is over.
+pub data Day {
+  number: Int,
+  plans: [Plan; max_owners],
+  road: Road,  // as the travelers saw it
+  travelers: List<Traveler>,
+  meals: [Int; max_owners],
+}
+
+// Builds everyone's plans, drives the traffic, and begins the next day or ends the game.
+pub fn Game.close_building(edit self) -> Day {
+  require @board.phase is :building
+
+  // An owner pays for their own plan, and is paid for each traveler who chose one of their statues.
+  claim every seat in 0..max_owners {
+    customers = (old @board).travelers.count(each => traffic.eats_with(result.road, each, seat))
+    @board.cash[seat]
+      == (old @board).cash[seat] - (old @plans)[seat].price() + meal_price * customers
+  }
+
+  // Every raise that's paid for is standing before the travelers come.
+  claim result.road == @board.road
+  claim every seat in 0..max_owners {
+    every raise in (old @plans)[seat].raises {
+      @board.road.statue_at(raise.mile) == Statue { owner: seat, height: raise.to }
+    }
+  }
+
+  plans = replace(edit @plans, [Plan {}, Plan {}, Plan {}, Plan {}])
+  for seat in 0..max_owners { plans[seat].build(seat, edit @board.road) }
+  meals = traffic.drive(@board.road, @board.travelers)
+  for seat in 0..max_owners {
+    @board.cash[seat] += meal_price * meals[seat] - plans[seat].price()
+  }
+
+  day = Day { number: @board.day, plans, road: @board.road, travelers: @board.travelers, meals }
+  if @board.day == last_day {
+    @board.phase = :over
+  } else {
+    later = @later_plots.split_off(@board.names.size / 2)
+    @board.plots = replace(edit @later_plots, later)
+    @board.travelers = scenery.travelers(edit @rng)
+    @board.day += 1
+    @board.phase = :bidding
+  }
+
+  day
 }

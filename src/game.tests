@@ -23,3 +23,54 @@ test "a bid can be changed or withdrawn, and a refused one leaves the last in pl
   expect game.bids_of(0) == [Bid { seat: 0, plot: first, dollars: 20 }]
   expect game.bids_of(1) == []
 }
+
+// Ann has bought the first plot for $200 and Bob the second for $1.
+fn building_game() -> Game {
+  var game = new_game()
+  game.bid(0, game.board.plots[0], 200)
+  game.bid(1, game.board.plots[1], 1)
+  _ = game.close_bidding()
+  game
+}
+
+test "only the owner can raise a statue, and only within their means and the county's limit" {
+  var game = building_game()
+  anns = game.board.plots[0]
+  expect game.raise(1, anns, 5) fails because("you have no statue at mile {anns}.")
+  game.raise(0, anns, 70)
+  expect game.raise(0, anns, 71) fails because(
+    "that would bring your bill to $102, and you have $100."
+  )
+  expect game.plan_of(0).price() == 100
+
+  game.raise(1, game.board.plots[1], 140)
+  expect game.raise(1, game.board.plots[1], 141) fails because(
+    "the county allows nothing over 150 ft."
+  )
+  game.raise(1, game.board.plots[1], 0)
+  expect game.plan_of(1) == Plan {}
+}
+
+test "a day builds the plans, pays for the meals and opens the next auction" {
+  var game = building_game()
+  anns = game.board.plots[0]
+  game.raise(0, anns, 30)
+  day = game.close_building()
+  expect day.meals[0] > 0 and day.meals[1] > 0
+  expect game.board.cash[..2] == [100 - 30 + 4 * day.meals[0], 299 + 4 * day.meals[1]]
+  expect game.board.road.statue_at(anns)?.height == 40
+  expect (game.board.day, game.board.phase, game.board.plots.size) == (2, :bidding, 1)
+  expect game.raise(0, anns, 1) fails because("building starts after the auction.")
+}
+
+test "a game in which nobody buys anything ends after five days, in a tie" {
+  var game = Game(["ann", "bob", "cy", "di"].first_items(each(2..=4)).map(name => Text(name)), 1)
+  for _ in 0..5 {
+    expect game.board.plots.size > 0 and game.board.plots.all(plot => game.board.is_for_sale(plot))
+    expect game.close_bidding() == []
+    expect game.close_building().meals.sum() == 0
+  }
+
+  expect game.board.phase is :over
+  expect game.board.leaders() == game.board.seats()
+}

@@ -1,5 +1,5 @@
 // How a hungry traveler picks a diner.
-import ./road { Mile, Road, is_in_view, miles }
+import ./road { Mile, Road, is_in_view, max_owners, miles }
 
 // Mile numbers grow toward the east.
 pub table Heading | step: Int | title: Str {
@@ -115,19 +115,25 @@ pub proof fn raising_keeps_customers(before: Road, after: Road, diner: Mile, tra
   }
 }
 
-// Drives every traveler once, and returns how many meals are sold at each mile.
-pub fn drive(road: Road, travelers: [Traveler]) -> List<Int> {
-  claim result.size == miles
-  claim every mile in 0..miles {
-    result[mile] == travelers.count(traveler => choose(road, traveler)?.diner == mile)
+// Whether the traveler ends up at one of this owner's diners.
+pub spec fn eats_with(road: Road, traveler: Traveler, seat: Int) -> Bool {
+  choose(road, traveler) is some(choice) and road.statue_at(choice.diner)?.owner == seat
+}
+
+// Drives every traveler once, and returns how many meals each owner sells.
+pub fn drive(road: Road, travelers: [Traveler]) -> [Int; max_owners] {
+  claim every seat in 0..max_owners {
+    result[seat] == travelers.count(traveler => eats_with(road, traveler, seat))
   }
 
   // There are never more meals than travelers.
   claim result.sum() <= travelers.size
 
-  var meals = List.filled(miles, 0)
+  var meals = [0; max_owners]
   for traveler in travelers {
-    if choose(road, traveler) is some(choice) { meals[choice.diner] += 1 }
+    choice = choose(road, traveler) else continue
+    statue = road.statue_at(choice.diner) else panic("travelers choose only statues")
+    meals[statue.owner] += 1
   }
 
   meals

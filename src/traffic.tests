@@ -30,7 +30,7 @@ test "a far statue that shows over the hill takes travelers right past a hidden 
 test "each traveler buys one meal, or none" {
   plain = road_with([], [(20, 0, 10), (30, 1, 10)])
   meals = drive(plain, [eastbound(0), eastbound(0), westbound(25), westbound(40), eastbound(40)])
-  expect (meals[20], meals[30], meals.sum()) == (3, 1, 4)
+  expect meals == [3, 1, 0, 0]
   expect drive(plain, []).sum() == 0
 }
 

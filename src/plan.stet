@@ -1,0 +1,59 @@
+// What one owner has secretly decided to build today, and its price.
+import ./road { Height, Mile, Road, Seat, Statue, miles }
+
+pub data Raise { mile: Mile, from: Height, to: Height } where from < to
+
+pub data Plan { raises: List<Raise> = [] }
+
+// A foot costs $1 up to 50 ft, $2 from there to 100 ft, and $3 above that.
+fn price_from_the_ground(height: Height) -> Int {
+  height + max(height - 50, 0) + max(height - 100, 0)
+}
+
+pub fn Raise.price(self) -> Int {
+  claim @to - @from <= result <= 3 * (@to - @from)
+
+  price_from_the_ground(@to) - price_from_the_ground(@from)
+}
+
+pub fn Plan.price(self) -> Int {
+  claim result >= 0
+
+  @raises.sum(raise => raise.price())
+}
+
+// Each raise is of a different statue, which is this owner's and is as tall as the raise assumes.
+pub spec fn fits(plan: Plan, seat: Seat, road: Road) -> Bool {
+  every i in 0..plan.raises.size {
+    raise = plan.raises[i]
+    road.statue_at(raise.mile) == Statue { owner: seat, height: raise.from }
+      and every j in 0..i { plan.raises[j].mile != raise.mile }
+  }
+}
+
+// The owner's statues are just as tall as the plan asked, and nothing else has changed.
+pub spec fn is_built(plan: Plan, seat: Seat, before: Road, after: Road) -> Bool {
+  are_raised = every raise in plan.raises {
+    after.statue_at(raise.mile) == Statue { owner: seat, height: raise.to }
+  }
+
+  rest_is_same = every mile in 0..miles {
+    after.spots[mile] == before.spots[mile] or any raise in plan.raises { raise.mile == mile }
+  }
+
+  are_raised and rest_is_same
+}
+
+pub fn Plan.build(self, seat: Seat, edit road: Road) {
+  proved require fits(self, seat, road)
+
+  claim is_built(self, seat, old road, road)
+
+  for raise in @raises { road.raise(raise.mile, raise.to) }
+}
+
+test "each foot is priced by its own height" {
+  expect Raise { mile: 0, from: 10, to: 50 }.price() == 40
+  expect Raise { mile: 0, from: 49, to: 101 }.price() == 1 + 100 + 3
+  expect Raise { mile: 0, from: 10, to: 150 }.price() == 290
+}
