@@ -1,0 +1,71 @@
+// A computer rival. It sees only the Board, as a person does, and assumes that nobody else builds.
+import ./auction { Bid }
+import ./board { Board, last_day, meal_price }
+import ./plan { Raise }
+import ./road { Mile, Road, Seat, Statue, first_height, max_height, miles }
+import ./traffic { Heading, Traveler }
+
+const raise_step = 10
+
+// What a road would earn this owner from today to the end. Today's traffic is known, and on later
+// days someone gets hungry at each mile about as often as at any other.
+fn earnings(board: Board, road: Road, seat: Seat) -> Int {
+  var meals_today = 0, miles_captured = 0
+  for heading in Heading.all {
+    for hungry_at in 0..miles {
+      here = Traveler { heading, hungry_at }
+      choice = traffic.choose(road, here) else continue
+      if road.statue_at(choice.diner)?.owner != seat { continue }
+      meals_today += board.travelers.count(traveler => traveler == here)
+      miles_captured += 1
+    }
+  }
+
+  meals_later = (last_day - board.day) * board.travelers.size * miles_captured / (2 * miles)
+  meal_price * (meals_today + meals_later)
+}
+
+// Offers a share of what each plot would add, and keeps some cash back for building.
+pub fn bids(board: Board, seat: Seat) -> List<Bid> {
+  now = earnings(board, board.road, seat)
+  board.plots.map(plot => {
+    var road = copy board.road
+    road.spots[plot].roadside = :statue(Statue { owner: seat, height: first_height })
+    gain = max(earnings(board, road, seat) - now, 0)
+
+    // An empty road flatters every plot, since the rivals' diners haven't opened yet.
+    percent = if board.day == 1 { 4 + seat } else { 35 + 5 * seat }
+    Bid { seat, plot, dollars: min(gain * percent / 100, board.cash[seat] * 3 / 4) }
+  })
+}
+
+// Goes from west to east, and gives each statue the raise that pays best out of the cash left.
+pub fn raises(board: Board, seat: Seat) -> List<Raise> {
+  var road = copy board.road, cash = board.cash[seat], chosen = List<Raise>()
+  for mile in 0..miles {
+    raise = best_raise(board, road, seat, mile, cash) else continue
+    road.raise(mile, raise.to)
+    cash -= raise.price()
+    chosen.push(raise)
+  }
+
+  chosen
+}
+
+fn best_raise(board: Board, road: Road, seat: Seat, mile: Mile, cash: Int) -> Raise? {
+  statue = try road.statue_at(mile)
+  if statue.owner != seat { return none }
+  var best: Raise? = none, best_outcome = earnings(board, road, seat), trial = copy road
+  for to in statue.height + raise_step..=max_height by raise_step {
+    raise = Raise { mile, from: statue.height, to }
+    if raise.price() > cash { break }
+    trial.raise(mile, to)
+    outcome = earnings(board, trial, seat) - raise.price()
+    if outcome > best_outcome {
+      best = raise
+      best_outcome = outcome
+    }
+  }
+
+  best
+}
