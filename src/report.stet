@@ -1,0 +1,133 @@
+// The game in words. None of these texts ends with a line ending.
+import ./auction { Bid }
+import ./board { Board, last_day, meal_price }
+import ./game { Day }
+import ./picture { mascot }
+import ./plan { Plan }
+import ./road { Mile, Road, Seat, miles }
+import ./traffic { Heading, Traveler }
+
+pub fn overview(board: Board) -> Text {
+  var lines: List<Text> = ["", "=== {title(board)} ==="]
+  lines.push(picture.panorama(board.road, board.plots.filter(plot => board.is_for_sale(plot))))
+  if board.road.spots.any(spot => spot.roadside is :statue(_)) {
+    lines.push("Whose diner you end up at, if you get hungry here:")
+    lines.push(picture.territory(board.road))
+  }
+
+  if board.phase is not :over {
+    lines.push("How many travelers get hungry here today:")
+    lines.push(picture.hunger(board.travelers))
+  }
+
+  for seat in board.seats() { lines.push(holdings(board, seat)) }
+  lines.push(next_step(board))
+  lines.join("\n")
+}
+
+fn title(board: Board) -> Text {
+  match board.phase {
+    :bidding => "DAY {board.day} OF {last_day}: AUCTION"
+    :building => "DAY {board.day} OF {last_day}: BUILDING"
+    :over => "GAME OVER"
+  }
+}
+
+fn holdings(board: Board, seat: Seat) -> Text {
+  statues = statues_of(board.road, seat).map(((mile, height)) => "{height} ft at mile {mile}")
+  owner = "{mascot(seat).art} {board.names[seat]} has ${board.cash[seat]}"
+  if statues.is_empty() { "{owner}." } else { "{owner}: {statues.join(", ")}." }
+}
+
+fn statues_of(road: Road, seat: Seat) -> List<(Mile, Int)> {
+  var found = List<(Mile, Int)>()
+  for mile in 0..miles {
+    if road.statue_at(mile) is some(statue) and statue.owner == seat {
+      found.push((mile, statue.height))
+    }
+  }
+
+  found
+}
+
+fn next_step(board: Board) -> Text {
+  match board.phase {
+    :bidding => {
+      plots = board.plots.sorted().map(plot => "mile {plot}").join(", ")
+      advice = if board.plots.size > 1 { " Bid on several: you'll win one at most." } else { "" }
+      "For sale ($): {plots}.{advice}\nType: survey MILE, bid MILE DOLLARS, done"
+    }
+    :building => "Type: survey MILE FEET, raise MILE FEET, done"
+    :over => {
+      winners = board.leaders().map(seat => board.names[seat])
+      "{winners.join(" and ")} {if winners.size == 1 { "wins" } else { "share the win" }}!"
+    }
+  }
+}
+
+// For the owner's eyes only.
+pub fn orders(bids: [Bid], plan: Plan) -> Text {
+  var parts = bids.map(bid => "${bid.dollars} for mile {bid.plot}")
+  for raise in plan.raises {
+    parts.push("mile {raise.mile} up to {raise.to} ft for ${raise.price()}")
+  }
+
+  "Your secret orders: {if parts.is_empty() { "none" } else { parts.join(", ") }}."
+}
+
+pub fn sales(board: Board, sold: [Bid]) -> Text {
+  var lines: List<Text> = ["", "=== SOLD ==="]
+  for plot in board.plots.sorted() {
+    lines.push(match sold.first_where(sale => sale.plot == plot) {
+      some(sale) => "Mile {plot} goes to {board.names[sale.seat]} for ${sale.dollars}."
+      none => "Mile {plot} goes unsold."
+    })
+  }
+
+  lines.join("\n")
+}
+
+// The day's results, ending with the stretches of road that `reader` captured.
+pub fn evening(board: Board, day: Day, reader: Seat) -> Text {
+  var lines: List<Text> = ["", "=== END OF DAY {day.number} ==="]
+  for seat in board.seats() {
+    for raise in day.plans[seat].raises {
+      statue = "the {mascot(seat).name} at mile {raise.mile}"
+      lines.push("{board.names[seat]} raised {statue} from {raise.from} to {raise.to} ft.")
+    }
+  }
+
+  for seat in board.seats() {
+    takings = "sold {meals(day.meals[seat])} for ${day.meals[seat] * meal_price}"
+    lines.push("{board.names[seat]} {takings}, and spent ${day.plans[seat].price()} on building.")
+  }
+
+  lines.push(
+    "{(day.travelers.size - day.meals.sum()).with_noun("traveler", "travelers")} left hungry."
+  )
+  for (mile, _) in statues_of(day.road, reader) {
+    sold = day.travelers.count(traveler => traffic.choose(day.road, traveler)?.diner == mile)
+    lines.push("Your {mascot(reader).name} at mile {mile} sold {meals(sold)}. It captured")
+    for heading in Heading.all {
+      lines.push("  {heading.title}: {stretches(day.road, heading, mile)}")
+    }
+  }
+
+  lines.join("\n")
+}
+
+fn meals(count: Int) -> Text { count.with_noun("meal", "meals") }
+
+// The runs of miles whose hungry travelers end up at `diner`.
+fn stretches(road: Road, heading: Heading, diner: Mile) -> Text {
+  var runs = List<(Int, Int)>()
+  for mile in 0..miles {
+    if traffic.choose(road, Traveler { heading, hungry_at: mile })?.diner != diner { continue }
+    if runs.last()?.1 == mile - 1 { runs[runs.size - 1].1 = mile } else { runs.push((mile, mile)) }
+  }
+
+  if runs.is_empty() { return "nothing" }
+  runs
+    .map(((first, last)) => if first == last { "mile {first}" } else { "miles {first}-{last}" })
+    .join(", ")
+}
