@@ -3,11 +3,15 @@
 pub const welcome: Text = """
   THE BIGGER LOBSTER
   Hungry travelers stop at the first giant statue they see. Make it yours.
-  Type help for the rules.
+  Type join NAME to play, or help for the rules.
   """
 
 pub const commands: Text = """
   COMMANDS
+    join NAME [ROOM]     wait for a game; friends can agree on a ROOM
+    robot                add a computer rival
+    start                begin, with 2 to 4 owners
+    look                 draw the highway
     help                 show this
     quit                 hang up
   """

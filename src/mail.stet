@@ -38,6 +38,10 @@ pub fn Mail.send(edit self, edit tx: Tx, client: ClientId, message: Str) {
   }
 }
 
+pub fn Mail.send_to_all(edit self, edit tx: Tx, clients: [ClientId], message: Str) {
+  for client in clients { @send(edit tx, client, message) }
+}
+
 pub fn Mail.send_last(edit self, edit tx: Tx, client: ClientId, message: Str) {
   @add(edit tx, client, message, is_last: true)
 }

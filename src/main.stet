@@ -9,12 +9,13 @@ import ./talk
 
 data Options is cli.Cli {
   listen: net.Address,  // where players connect
+  seed: Int?,           // gives every game the same hills, plots and travelers
 }
 
 fn main() {
   system.private_file_modes()
-  Options { listen: address } = cli.read<Options>("bigger-lobster")
-  with Shared = state.new() {
+  Options { listen: address, seed } = cli.read<Options>("bigger-lobster")
+  with Shared = state.new(seed) {
     has_listened = listener.serve(
       address.host,
       address.port,

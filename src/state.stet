@@ -1,17 +1,41 @@
 // The state that all connections share. A change runs on a draft, so a command that's refused or
 // that panics leaves everything as it was.
-import shared_state { SharedState, Tx, Visitor }
+import shared_state { SharedState, Table, Tx, Visitor }
+import ./board { min_owners }
 import ./command { Command }
+import ./contest { Contest }
 import ./help
 import ./mail { ClientId, Mail }
+import ./refusal { Refusal, because }
+import ./room { Name, Room }
 
 pub shared port Shared = SharedState<State>
 
-pub type State { pub mail: Mail = Mail() }
+type ContestId = distinct Int
 
-fn State.visit_tables(edit self, edit visitor: Visitor) { @mail.visit_tables(edit visitor) }
+// A client that has no Place hasn't joined anything.
+type Place = waiting(room: Name) | playing(ContestId)
 
-pub fn new() -> SharedState<State> { shared_state.new(State {}, State.visit_tables) }
+pub type State {
+  pub mail: Mail = Mail(),
+  places: Table<ClientId, Place> = Table(),
+  rooms: Table<Name, Room> = Table(),
+  contests: Table<ContestId, Contest> = Table(),
+  contests_started: Int = 0,
+  fixed_seed: Int?,
+}
+
+fn State.visit_tables(edit self, edit visitor: Visitor) {
+  @mail.visit_tables(edit visitor)
+  @places.visit(edit visitor)
+  @rooms.visit(edit visitor)
+  @contests.visit(edit visitor)
+}
+
+// With a `fixed_seed`, every game has the same hills, plots and travelers.
+pub fn new(fixed_seed: Int?) -> SharedState<State> {
+  shared_state.new(State { fixed_seed }, State.visit_tables)
+}
 
 pub fn State.connect(edit self, edit tx: Tx) -> ClientId {
   client = @mail.open()
@@ -19,11 +43,86 @@ pub fn State.connect(edit self, edit tx: Tx) -> ClientId {
   client
 }
 
-pub fn State.disconnect(edit self, client: ClientId) { @mail.close(client) }
+pub fn State.disconnect(edit self, edit tx: Tx, client: ClientId) {
+  match @places.get(client) {
+    some(:waiting(name)) => {
+      @rooms.at_to_edit(name).remove(client)
+      if @rooms.at(name).clients().is_empty() {
+        @rooms.remove(name)
+      } else {
+        @call_roll(edit tx, name)
+      }
+    }
+    some(:playing(id)) => {
+      @contests.at_to_edit(id).disconnect(edit @mail, edit tx, client)
+      if @contests.at(id).clients().is_empty() { @contests.remove(id) }
+    }
+    none => {}
+  }
 
-pub fn State.run(edit self, edit tx: Tx, client: ClientId, command: Command) {
+  @places.remove(client)
+  @mail.close(client)
+}
+
+pub fn State.run(edit self, edit tx: Tx, client: ClientId, command: Command) fails Refusal {
   match command {
     :help => @mail.send(edit tx, client, help.commands)
     :quit => @mail.send_last(edit tx, client, "Drive safely.")
+    :join(name, room_name) => {
+      if @places.has(client) { fail because("you've already joined.") }
+      @rooms.get_or_insert(room_name, Room()).add_person(name, client)
+      @places.put(client, :waiting(room_name))
+      @greet_guest(edit tx, room_name)
+    }
+    :robot => {
+      room_name = @room_of(client)
+      @rooms.at_to_edit(room_name).add_robot()
+      @greet_guest(edit tx, room_name)
+    }
+    :start => @start(edit tx, @room_of(client))
+    :move(move) => @contests.at_to_edit(@contest_of(client)).play(edit @mail, edit tx, client, move)
   }
+}
+
+fn State.place_of(self, client: ClientId) -> Place fails Refusal {
+  @places.get(client) else fail because("you need to join first. Type: join NAME")
+}
+
+fn State.room_of(self, client: ClientId) -> Name fails Refusal {
+  :waiting(name) = @place_of(client) else fail because("your game has already started.")
+  name
+}
+
+fn State.contest_of(self, client: ClientId) -> ContestId fails Refusal {
+  :playing(id) = @place_of(client) else fail because("your game hasn't started. Type: start")
+  id
+}
+
+// A room starts its game as soon as it fills, so there's always a seat for the next visitor.
+fn State.greet_guest(edit self, edit tx: Tx, room_name: Name) fails Refusal {
+  if @rooms.at(room_name).is_full() {
+    @start(edit tx, room_name)
+  } else {
+    @call_roll(edit tx, room_name)
+  }
+}
+
+fn State.call_roll(edit self, edit tx: Tx, room_name: Name) {
+  waiting = @rooms.at(room_name)
+  @mail.send_to_all(edit tx, waiting.clients(), waiting.roll_call())
+}
+
+fn State.start(edit self, edit tx: Tx, room_name: Name) fails Refusal {
+  guests = @rooms.at(room_name).guests
+  if guests.size < min_owners {
+    fail because("you need a rival. Wait for one, or type: robot")
+  }
+
+  started = Contest(guests, @fixed_seed else Random.below(Int.max_value()))
+  @rooms.remove(room_name)
+  @contests_started += 1
+  id = ContestId(@contests_started)
+  for client in started.clients() { @places.put(client, :playing(id)) }
+  started.announce_start(edit @mail, edit tx)
+  @contests.put(id, started)
 }

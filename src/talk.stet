@@ -21,7 +21,7 @@ pub const options: listener.Options = listener.Options {
 unique type Visit { client: ClientId } cleanup disconnect(client)
 
 fn disconnect(client: ClientId) {
-  shared_state.change(Shared, (state, _) => state.disconnect(client))
+  shared_state.change(Shared, (state, tx) => state.disconnect(edit tx, client))
 }
 
 pub fn handle_connection(edit connection: listener.Connection) {
