@@ -1,5 +1,6 @@
 // What a player can type.
 import ./refusal { Refusal, because }
+import ./road { Mile, miles }
 import ./room { Name, max_name_size }
 
 const default_room: Name = "main"
@@ -7,7 +8,7 @@ const default_room: Name = "main"
 pub type Command = help | quit | join(name: Name, room: Name) | robot | start | move(Move)
 
 // The commands that need a game.
-pub type Move = look
+pub type Move = look | bid(plot: Mile, dollars: Size) | raise(mile: Mile, feet: Size) | done
 
 pub fn parse(line: [u8]) -> Command fails Refusal {
   match line.utf8_lossy().lower_ascii().words().list() {
@@ -19,6 +20,11 @@ pub fn parse(line: [u8]) -> Command fails Refusal {
     ["robot"] => :robot
     ["start"] => :start
     ["look"] => :move(:look)
+    ["bid", plot, dollars] => :move(:bid(parse_mile(plot), parse_amount(dollars.trim_prefix("$"))))
+    ["bid", ..] => fail because("it goes: bid MILE DOLLARS")
+    ["raise", mile, feet] => :move(:raise(parse_mile(mile), parse_amount(feet.trim_prefix("+"))))
+    ["raise", ..] => fail because("it goes: raise MILE FEET")
+    ["done"] => :move(:done)
     else => fail because("that isn't a command. Type: help")
   }
 }
@@ -27,7 +33,23 @@ fn parse_name(word: Str) -> Name fails Refusal {
   Name.of(word) else fail because("a name is 1 to {max_name_size} letters or digits.")
 }
 
+fn parse_mile(word: Str) -> Mile fails Refusal {
+  if word.to_int() is some(number) and Mile.of(number) is some(mile) { return mile }
+  fail because("a mile is a whole number from 0 to {miles - 1}.")
+}
+
+fn parse_amount(word: Str) -> Size fails Refusal {
+  if word.to_int() is some(number) and Size.of(number) is some(amount) { return amount }
+  fail because("that isn't an amount. Use a whole number, such as 40.")
+}
+
 expect parse("  HELP ") == :help
 expect parse([0xff, 0]) fails Refusal { .. }
 expect parse("join Ann") == :join("ann", "main")
 expect parse("join {each("robo-gus", "a\u{1b}c", "thirteenchars", "é")}") fails Refusal { .. }
+expect parse("bid 71 $40") == :move(:bid(71, 40))
+expect parse("raise 0 +5") == :move(:raise(0, 5))
+
+expect parse(
+  "bid {each("72 1", "-1 1", "5 -1", "5 1.5", "5 99999999999999999999", "5")}"
+) fails Refusal { .. }

@@ -4,12 +4,17 @@ import ./command { Move }
 import ./game { Game }
 import ./mail { ClientId, Mail }
 import ./picture
+import ./refusal { Refusal, because }
 import ./report
 import ./road { Seat }
+import ./robot
 import ./room { Guest }
 
+// A round doesn't wait for someone who's away, meaning that they were gone when it opened.
+type Attention = thinking | done | away
+
 // `client` is none once the person has lost their connection.
-data Person { seat: Seat, client: ClientId? }
+data Person { seat: Seat, client: ClientId?, attention: Attention = :thinking }
 
 pub type Contest { game: Game, people: List<Person> }
 
@@ -24,6 +29,8 @@ pub fn Contest.new(guests: [Guest], seed: Int) -> Contest {
 
 pub fn Contest.clients(self) -> List<ClientId> { @people.filter_map(person => person.client) }
 
+pub fn Contest.is_over(self) -> Bool { @game.board.phase is :over }
+
 fn Contest.position_of(self, client: ClientId) -> Int {
   @people.find_where(person => person.client == client) else panic("the client plays in this game")
 }
@@ -37,9 +44,79 @@ pub fn Contest.announce_start(self, edit mail: Mail, edit tx: Tx) {
   mail.send_to_all(edit tx, @clients(), report.overview(@game.board))
 }
 
-pub fn Contest.play(edit self, edit mail: Mail, edit tx: Tx, client: ClientId, move: Move) {
+pub fn Contest.play(edit self, edit mail: Mail, edit tx: Tx, client: ClientId, move: Move)
+    fails Refusal {
+  seat = @people[@position_of(client)].seat
   match move {
-    :look => mail.send(edit tx, client, report.overview(@game.board))
+    :look => mail.send(edit tx, client, @briefing(seat))
+    :bid(plot, dollars) => {
+      @game.bid(seat, plot, dollars)
+      mail.send(edit tx, client, @orders(seat))
+    }
+    :raise(mile, feet) => {
+      @game.raise(seat, mile, feet)
+      mail.send(edit tx, client, @orders(seat))
+    }
+    :done => @finish_turn(edit mail, edit tx, client)
+  }
+}
+
+fn Contest.orders(self, seat: Seat) -> Text {
+  report.orders(@game.bids_of(seat), @game.plan_of(seat))
+}
+
+fn Contest.briefing(self, seat: Seat) -> Text {
+  "{report.overview(@game.board)}\nYou build the {picture.mascot(seat).name}. {@orders(seat)}"
+}
+
+fn Contest.finish_turn(edit self, edit mail: Mail, edit tx: Tx, client: ClientId) fails Refusal {
+  edit person = @people[@position_of(client)]
+  if person.attention is :done {
+    fail because("you're already done. You can still change your orders.")
+  }
+
+  person.attention = :done
+  name = @game.board.names[person.seat]
+
+  awaited =
+    @people.filter(each => each.attention is :thinking).map(each => @game.board.names[each.seat])
+  if awaited.is_empty() { return @close_round(edit mail, edit tx) }
+  mail.send_to_all(edit tx, @clients(), "{name} is done. Waiting for {awaited.join(", ")}.")
+}
+
+fn Contest.close_round(edit self, edit mail: Mail, edit tx: Tx) {
+  // Robots go last, so a person wins a tie with one.
+  for seat in @game.board.seats() {
+    if not @people.any(person => person.seat == seat) { @play_robot(seat) }
+  }
+
+  if @game.board.phase is :bidding {
+    sold = @game.close_bidding()
+    mail.send_to_all(edit tx, @clients(), report.sales(@game.board, sold))
+  } else {
+    day = @game.close_building()
+    for person in @people {
+      mail.send(edit tx, person.client else continue, report.evening(@game.board, day, person.seat))
+    }
+  }
+
+  mail.send_to_all(edit tx, @clients(), report.overview(@game.board))
+  for edit person in @people {
+    person.attention = if person.client is none { :away } else { :thinking }
+  }
+}
+
+fn Contest.play_robot(edit self, seat: Seat) {
+  {
+    if @game.board.phase is :bidding {
+      for bid in robot.bids(@game.board, seat) { @game.bid(seat, bid.plot, bid.dollars) }
+    } else {
+      for raise in robot.raises(@game.board, seat) {
+        @game.raise(seat, raise.mile, raise.to - raise.from)
+      }
+    }
+  } catch refused {
+    panic("a robot's order was refused: {refused.reason}")
   }
 }
 

@@ -81,3 +81,74 @@ test "of five who join at once, four get a game and one waits for the next" with
     expect replies.count(reply => reply.contains("You build")) == 4
   })
 }
+
+// With this seed, the first auction is for miles 15, 20 and 45.
+fn start_duel(first: Str, second: Str) {
+  _ = send(first, "join ann {first}\n")
+  _ = send(second, "join bob {first}\nstart\n")
+  _ = receive(first)
+}
+
+test "two people bid, build, see what they captured, and play to the end" with scenarios {
+  with_server(() => {
+    start_duel("ann", "bob")
+    expect send("ann", "bid 20 100\n") == "Your secret orders: $100 for mile 20.\n"
+    expect send("ann", "done\n") == "ann is done. Waiting for bob.\n"
+    expect send("ann", "done\n")
+      == "Sorry, you're already done. You can still change your orders.\n"
+    expect send("ann", "bid 20 120\n") == "Your secret orders: $120 for mile 20.\n"
+    expect send("bob", "bid 20 110\nbid 45 5\ndone\n").contains(
+      "Mile 15 goes unsold.\nMile 20 goes to ann for $120.\nMile 45 goes to bob for $5.\n"
+    )
+
+    _ = send("ann", "raise 20 50\ndone\n")
+    expect send("bob", "raise 20 5\n").ends_with("Sorry, you have no statue at mile 20.\n")
+    expect send("bob", "done\n").contains("Your pumpkin at mile 45 sold")
+    evening = receive("ann")
+    expect evening.contains("ann raised the lobster at mile 20 from 10 to 60 ft.")
+    expect evening.contains("It captured\n  eastbound: miles 0-19\n")
+
+    _ = send("ann", "done\n")
+    for _ in 0..7 { _ = send("bob", "done\n") + send("ann", "done\n") }
+    expect send("bob", "done\n").ends_with(" wins!\nType join NAME to play again.\n")
+    expect send("bob", "join bob\n").starts_with("Waiting: bob.\n")
+  })
+}
+
+test "a rival sees exactly the same, whatever secret orders I give" with scenarios {
+  with_server(() => {
+    start_duel("busy", "rival")
+    start_duel("idle", "control")
+    _ = send("busy", "bid 15 77\nbid 20 299\nbid 15 0\nbid 20 9\ndone\n")
+    _ = send("idle", "done\n")
+    probe = "look\nbid 20 1\nbid 45 2\nlook\n"
+    expect send("rival", probe) == send("control", probe)
+
+    _ = send("idle", "bid 20 9\n")
+    expect send("rival", "done\n") == send("control", "done\n")
+    _ = send("busy", "raise 20 140\nraise 20 90\n")
+    second_probe = "look\nraise 45 10\nraise 20 10\nlook\n"
+    expect send("rival", second_probe) == send("control", second_probe)
+  })
+}
+
+test "when two tie and finish at once, the plot is sold once and the round closes once"
+    with scenarios {
+  with_server(() => {
+    start_duel("p0", "p1")
+    replies = simulate(only: [], () => tasks.map_index(2, i => send("p{i}", "bid 20 300\ndone\n")))
+    for reply in replies {
+      expect reply.count("=== SOLD ===") == 1 and not reply.contains("END OF DAY")
+      expect reply.count("has $0: 10 ft at mile 20.") == 1 and reply.count("has $300.") == 1
+    }
+  })
+}
+
+test "robots play their turns as soon as the people are done" with scenarios {
+  with_server(() => {
+    game = send("ann", "join ann\nrobot\nrobot\nrobot\n" + "done\n".repeat(10))
+    expect game.contains(">L< ann has $300.\n(P) robo-mabel has")
+    expect game.contains("robo-flo raised the teapot")
+    expect game.ends_with(" wins!\nType join NAME to play again.\n")
+  })
+}

@@ -9,7 +9,7 @@ pub const max_name_size = 12
 pub type Name = Text
   where 1 <= it.size <= max_name_size and it.bytes.all(byte => byte is 'a'..='z' | '0'..='9')
 
-// No person's name has a hyphen.
+// No person's name has a hyphen. Three are enough, since a room always has a person in it.
 const robot_names: List<Text> = ["robo-mabel", "robo-gus", "robo-flo"]
 
 // A robot has no client.
@@ -34,7 +34,7 @@ pub fn Room.add_person(edit self, name: Name, client: ClientId) fails Refusal {
 }
 
 pub fn Room.add_robot(edit self) {
-  require not @is_full() and not @clients().is_empty()
+  require not @is_full()
 
   @guests.push(Guest {
     name: robot_names[@guests.count(guest => guest.client is none)],

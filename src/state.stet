@@ -55,7 +55,7 @@ pub fn State.disconnect(edit self, edit tx: Tx, client: ClientId) {
     }
     some(:playing(id)) => {
       @contests.at_to_edit(id).disconnect(edit @mail, edit tx, client)
-      if @contests.at(id).clients().is_empty() { @contests.remove(id) }
+      if @contests.at(id).clients().is_empty() { @dissolve(edit tx, id) }
     }
     none => {}
   }
@@ -80,8 +80,22 @@ pub fn State.run(edit self, edit tx: Tx, client: ClientId, command: Command) fai
       @greet_guest(edit tx, room_name)
     }
     :start => @start(edit tx, @room_of(client))
-    :move(move) => @contests.at_to_edit(@contest_of(client)).play(edit @mail, edit tx, client, move)
+    :move(move) => {
+      id = @contest_of(client)
+      @contests.at_to_edit(id).play(edit @mail, edit tx, client, move)
+      if @contests.at(id).is_over() { @dissolve(edit tx, id) }
+    }
   }
+}
+
+// Forgets a game, which frees its players to join another.
+fn State.dissolve(edit self, edit tx: Tx, id: ContestId) {
+  for client in @contests.at(id).clients() {
+    @places.remove(client)
+    @mail.send(edit tx, client, "Type join NAME to play again.")
+  }
+
+  @contests.remove(id)
 }
 
 fn State.place_of(self, client: ClientId) -> Place fails Refusal {
