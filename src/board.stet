@@ -1,7 +1,7 @@
 // The part of a game that everyone may see. Whatever is drawn or printed, and whatever a robot
 // decides, comes from a Board, which has no secrets in it.
 import ./refusal { Refusal, because }
-import ./road { Height, Mile, Road, Seat, Statue, max_height, max_owners }
+import ./road { Mile, Road, Seat, Statue, max_owners }
 import ./traffic { Traveler }
 
 pub const min_owners = 2
@@ -35,10 +35,4 @@ pub fn Board.leaders(self) -> List<Seat> {
 pub fn Board.own_statue(self, seat: Seat, mile: Mile) -> Statue fails Refusal {
   if @road.statue_at(mile) is some(statue) and statue.owner == seat { return statue }
   fail because("you have no statue at mile {mile}.")
-}
-
-// How tall the statue would be with `feet` more.
-pub fn taller(statue: Statue, feet: Size) -> Height fails Refusal {
-  Height.of(statue.height + feet)
-    else fail because("the county allows nothing over {max_height} ft.")
 }

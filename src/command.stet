@@ -8,7 +8,12 @@ const default_room: Name = "main"
 pub type Command = help | quit | join(name: Name, room: Name) | robot | start | move(Move)
 
 // The commands that need a game.
-pub type Move = look | bid(plot: Mile, dollars: Size) | raise(mile: Mile, feet: Size) | done
+pub type Move =
+  | look
+  | survey(mile: Mile, feet: Size)
+  | bid(plot: Mile, dollars: Size)
+  | raise(mile: Mile, feet: Size)
+  | done
 
 pub fn parse(line: [u8]) -> Command fails Refusal {
   match line.utf8_lossy().lower_ascii().words().list() {
@@ -20,6 +25,9 @@ pub fn parse(line: [u8]) -> Command fails Refusal {
     ["robot"] => :robot
     ["start"] => :start
     ["look"] => :move(:look)
+    ["survey", mile] => :move(:survey(parse_mile(mile), 0))
+    ["survey", mile, feet] => :move(:survey(parse_mile(mile), parse_amount(feet.trim_prefix("+"))))
+    ["survey", ..] => fail because("it goes: survey MILE, or survey MILE FEET")
     ["bid", plot, dollars] => :move(:bid(parse_mile(plot), parse_amount(dollars.trim_prefix("$"))))
     ["bid", ..] => fail because("it goes: bid MILE DOLLARS")
     ["raise", mile, feet] => :move(:raise(parse_mile(mile), parse_amount(feet.trim_prefix("+"))))
@@ -48,6 +56,7 @@ expect parse([0xff, 0]) fails Refusal { .. }
 expect parse("join Ann") == :join("ann", "main")
 expect parse("join {each("robo-gus", "a\u{1b}c", "thirteenchars", "é")}") fails Refusal { .. }
 expect parse("bid 71 $40") == :move(:bid(71, 40))
+expect parse("survey 7") == :move(:survey(7, 0))
 expect parse("raise 0 +5") == :move(:raise(0, 5))
 
 expect parse(

@@ -9,6 +9,7 @@ import ./report
 import ./road { Seat }
 import ./robot
 import ./room { Guest }
+import ./survey
 
 // A round doesn't wait for someone who's away, meaning that they were gone when it opened.
 type Attention = thinking | done | away
@@ -49,6 +50,9 @@ pub fn Contest.play(edit self, edit mail: Mail, edit tx: Tx, client: ClientId, m
   seat = @people[@position_of(client)].seat
   match move {
     :look => mail.send(edit tx, client, @briefing(seat))
+    :survey(mile, feet) => {
+      mail.send(edit tx, client, survey.report(@game.board, seat, @game.plan_of(seat), mile, feet))
+    }
     :bid(plot, dollars) => {
       @game.bid(seat, plot, dollars)
       mail.send(edit tx, client, @orders(seat))

@@ -124,7 +124,7 @@ pub fn Game.raise(edit self, seat: Seat, mile: Mile, feet: Size) fails Refusal {
   var draft = @plans[seat]
   draft.raises.retain(raise => raise.mile != mile)
   if feet > 0 {
-    draft.raises.push(Raise { mile, from: statue.height, to: board.taller(statue, feet) })
+    draft.raises.push(Raise { mile, from: statue.height, to: statue.height_with(feet) })
   }
 
   @adopt(seat, draft)

@@ -12,6 +12,7 @@ pub const commands: Text = """
     robot                add a computer rival
     start                begin, with 2 to 4 owners
     look                 draw the highway
+    survey MILE [FEET]   see what a plot or a taller statue would capture
     bid MILE DOLLARS     bid in secret; bid again to change it, or 0 to withdraw
     raise MILE FEET      add height in secret; say it again to change it
     done                 finish your turn

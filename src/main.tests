@@ -121,13 +121,13 @@ test "a rival sees exactly the same, whatever secret orders I give" with scenari
     start_duel("idle", "control")
     _ = send("busy", "bid 15 77\nbid 20 299\nbid 15 0\nbid 20 9\ndone\n")
     _ = send("idle", "done\n")
-    probe = "look\nbid 20 1\nbid 45 2\nlook\n"
+    probe = "look\nsurvey 20\nbid 20 1\nbid 45 2\nlook\n"
     expect send("rival", probe) == send("control", probe)
 
     _ = send("idle", "bid 20 9\n")
     expect send("rival", "done\n") == send("control", "done\n")
     _ = send("busy", "raise 20 140\nraise 20 90\n")
-    second_probe = "look\nraise 45 10\nraise 20 10\nlook\n"
+    second_probe = "look\nsurvey 20\nsurvey 45 30\nraise 45 10\nraise 20 10\nlook\n"
     expect send("rival", second_probe) == send("control", second_probe)
   })
 }

@@ -62,7 +62,7 @@ fn line(label: Str, cells: [u8]) -> Text {
   "{label.pad_start(margin - 1)} {cells.utf8_lossy()}".trim_end()
 }
 
-fn ruler() -> Text {
+pub fn ruler() -> Text {
   var marks = ""
   for mile in 0..miles by 5 { marks.add("{mile}".pad_end(5)) }
   line("mile", marks.bytes)

@@ -1,5 +1,6 @@
 // The highway, what stands beside it, and what can be seen from where. Heights are in feet, and the
 // ground runs straight from each mile marker to the next.
+import ./refusal { Refusal, because }
 
 pub const miles = 72
 pub const max_ground = 80
@@ -20,6 +21,10 @@ pub data Statue { owner: Seat, height: Height }
 pub type Roadside = nothing | billboard | statue(Statue)
 pub data Spot { ground: Ground, roadside: Roadside = :nothing }
 pub data Road { spots: [Spot; miles] }
+
+pub fn Statue.height_with(self, feet: Size) -> Height fails Refusal {
+  Height.of(@height + feet) else fail because("the county allows nothing over {max_height} ft.")
+}
 
 pub fn Road.statue_at(self, mile: Mile) -> Statue? {
   if @spots[mile].roadside is :statue(statue) { statue } else { none }

@@ -1,0 +1,55 @@
+// Answers "what if?" for a plot or a statue, from the board and the asker's own plan alone.
+import ./board { Board, meal_price }
+import ./picture
+import ./plan { Plan, Raise }
+import ./refusal { Refusal, because }
+import ./road { Height, Mile, Road, Seat, Statue, first_height, max_height }
+import ./traffic
+
+const table_step = 10
+
+// Shows the statue at `mile` with `feet` more. On a plot that's for sale, it's a new one of
+// `seat`'s.
+pub fn report(board: Board, seat: Seat, plan: Plan, mile: Mile, feet: Size) -> Text fails Refusal {
+  var site = copy board.road
+  if board.is_for_sale(mile) {
+    site.spots[mile].roadside = :statue(Statue { owner: seat, height: first_height })
+  }
+
+  statue = site.statue_at(mile) else fail because("mile {mile} has no statue, and isn't for sale.")
+  for raise in plan.raises {
+    if raise.mile != mile { site.raise(raise.mile, raise.to) }
+  }
+
+  height = statue.height_with(feet)
+  table = price_table(board, site, mile, statue)
+  site.raise(mile, height)
+  meals = traffic.drive(site, board.travelers)[statue.owner]
+  """
+    With a {height} ft {picture.mascot(statue.owner).name} at mile {mile}, if no rival builds:
+    {picture.ruler()}
+    {picture.visibility(site, mile)}
+    {picture.territory(site)}
+    {board.names[statue.owner]} would sell {meals.with_noun("meal", "meals")} today in all, for ${meals * meal_price}.
+    {table}
+    """
+}
+
+// For each of several raises, its price and all the meals that the owner would then sell.
+fn price_table(board: Board, site: Road, mile: Mile, statue: Statue) -> Text {
+  var feet = "feet ", prices = "cost ", meals = "meals", trial = copy site
+  for height in statue.height..=max_height by table_step {
+    trial.raise(mile, height)
+    feet.add(cell("+{height - statue.height}"))
+    prices.add(cell("${price(mile, statue.height, height)}"))
+    meals.add(cell("{traffic.drive(trial, board.travelers)[statue.owner]}"))
+  }
+
+  "{feet}\n{prices}\n{meals}"
+}
+
+fn price(mile: Mile, from: Height, to: Height) -> Int {
+  if from == to { 0 } else { Raise { mile, from, to }.price() }
+}
+
+fn cell(text: Str) -> Text { text.pad_start(5) }
