@@ -11,13 +11,22 @@ import ./robot
 import ./room { Guest }
 import ./survey
 
+// A round has no clock until someone is done. Then the others have this long.
+const turn_time = 2m
+const warning_time = 20s
+
+// A `done` that arrives this soon after the clock ran out was meant for the round that closed.
+const late_done_time = 3s
+
+type Countdown = stopped | running(ends: MonotonicTime, has_warned: Bool) | ran_out(MonotonicTime)
+
 // A round doesn't wait for someone who's away, meaning that they were gone when it opened.
 type Attention = thinking | done | away
 
 // `client` is none once the person has lost their connection.
 data Person { seat: Seat, client: ClientId?, attention: Attention = :thinking }
 
-pub type Contest { game: Game, people: List<Person> }
+pub type Contest { game: Game, people: List<Person>, countdown: Countdown = :stopped }
 
 pub fn Contest.new(guests: [Guest], seed: Int) -> Contest {
   var people = List<Person>()
@@ -74,6 +83,11 @@ fn Contest.briefing(self, seat: Seat) -> Text {
 }
 
 fn Contest.finish_turn(edit self, edit mail: Mail, edit tx: Tx, client: ClientId) fails Refusal {
+  now = Clock.monotonic()
+  if @countdown is :ran_out(at) and now - at < late_done_time {
+    fail because("that round has just closed, and this is a new one.")
+  }
+
   edit person = @people[@position_of(client)]
   if person.attention is :done {
     fail because("you're already done. You can still change your orders.")
@@ -86,9 +100,36 @@ fn Contest.finish_turn(edit self, edit mail: Mail, edit tx: Tx, client: ClientId
     @people.filter(each => each.attention is :thinking).map(each => @game.board.names[each.seat])
   if awaited.is_empty() { return @close_round(edit mail, edit tx) }
   mail.send_to_all(edit tx, @clients(), "{name} is done. Waiting for {awaited.join(", ")}.")
+  if @countdown is not :running(_, _) {
+    @countdown = :running(now + turn_time, false)
+    mail.send_to_all(edit tx, @clients(), time_left(turn_time))
+  }
+}
+
+fn time_left(left: Duration) -> Text { "This round closes in {left.seconds()} seconds." }
+
+// Whether `ring_alarm` has something to do.
+pub fn Contest.is_alarm_due(self, now: MonotonicTime) -> Bool {
+  :running(ends, has_warned) = @countdown else return false
+  now >= if has_warned { ends } else { ends - warning_time }
+}
+
+// Warns that time is short, or closes the round with the orders that are in.
+pub fn Contest.ring_alarm(edit self, edit mail: Mail, edit tx: Tx, now: MonotonicTime) {
+  if not @is_alarm_due(now) { return }
+  if @countdown is :running(ends, false) {
+    @countdown = :running(ends, true)
+    mail.send_to_all(edit tx, @clients(), time_left(warning_time))
+  } else {
+    mail.send_to_all(edit tx, @clients(), "Time's up.")
+    @close_round(edit mail, edit tx)
+    @countdown = :ran_out(now)
+  }
 }
 
 fn Contest.close_round(edit self, edit mail: Mail, edit tx: Tx) {
+  @countdown = :stopped
+
   // Robots go last, so a person wins a tie with one.
   for seat in @game.board.seats() {
     if not @people.any(person => person.seat == seat) { @play_robot(seat) }

@@ -93,7 +93,8 @@ test "two people bid, build, see what they captured, and play to the end" with s
   with_server(() => {
     start_duel("ann", "bob")
     expect send("ann", "bid 20 100\n") == "Your secret orders: $100 for mile 20.\n"
-    expect send("ann", "done\n") == "ann is done. Waiting for bob.\n"
+    expect send("ann", "done\n")
+      == "ann is done. Waiting for bob.\nThis round closes in 120 seconds.\n"
     expect send("ann", "done\n")
       == "Sorry, you're already done. You can still change your orders.\n"
     expect send("ann", "bid 20 120\n") == "Your secret orders: $120 for mile 20.\n"
@@ -150,5 +151,61 @@ test "robots play their turns as soon as the people are done" with scenarios {
     expect game.contains(">L< ann has $300.\n(P) robo-mabel has")
     expect game.contains("robo-flo raised the teapot")
     expect game.ends_with(" wins!\nType join NAME to play again.\n")
+  })
+}
+
+test "a quiet rival gets two minutes from when I'm done, and their orders still count"
+    with scenarios {
+  with_server(() => {
+    start_duel("ann", "bob")
+    _ = send("bob", "bid 45 7\n")
+    wait(10m)
+    expect receive("ann") == ""
+
+    _ = send("ann", "done\n")
+    wait(117s)
+    expect receive("bob").ends_with("120 seconds.\nThis round closes in 20 seconds.\n")
+    wait(4s)
+    closing = receive("bob")
+    expect closing.starts_with("Time's up.\n") and closing.contains("Mile 45 goes to bob for $7.")
+
+    // A `done` that just missed the round doesn't throw away the next one.
+    expect send("bob", "done\n") == "Sorry, that round has just closed, and this is a new one.\n"
+    wait(10m)
+    expect receive("bob") == ""
+    expect send("bob", "done\n").starts_with("bob is done.")
+  })
+}
+
+test "a round that ends early stops its clock" with scenarios {
+  with_server(() => {
+    start_duel("ann", "bob")
+    _ = send("ann", "done\n") + send("bob", "done\n")
+    wait(5m)
+    expect receive("bob") == ""
+  })
+}
+
+test "the clock alone can end a game" with scenarios {
+  with_server(() => {
+    start_duel("ann", "bob")
+    for _ in 0..10 {
+      _ = send("ann", "done\n")
+      wait(125s)
+    }
+
+    expect receive("bob").ends_with("ann and bob share the win!\nType join NAME to play again.\n")
+    expect send("bob", "join bob\n").starts_with("Waiting: bob.\n")
+  })
+}
+
+test "someone who has left is waited for in that round only" with scenarios {
+  with_server(() => {
+    start_duel("ann", "bob")
+    close("bob")
+    expect send("ann", "done\n").starts_with("bob has left.\nann is done. Waiting for bob.\n")
+    wait(125s)
+    expect receive("ann").contains("DAY 1 OF 5: BUILDING")
+    expect send("ann", "done\n").contains("DAY 2 OF 5: AUCTION")
   })
 }

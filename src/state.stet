@@ -1,6 +1,7 @@
 // The state that all connections share. A change runs on a draft, so a command that's refused or
 // that panics leaves everything as it was.
 import shared_state { SharedState, Table, Tx, Visitor }
+import tasks
 import ./board { min_owners }
 import ./command { Command }
 import ./contest { Contest }
@@ -139,4 +140,28 @@ fn State.start(edit self, edit tx: Tx, room_name: Name) fails Refusal {
   for client in started.clients() { @places.put(client, :playing(id)) }
   started.announce_start(edit @mail, edit tx)
   @contests.put(id, started)
+}
+
+// Runs the games' clocks until the server stops.
+pub fn keep_time() {
+  while tasks.sleep(1s) is :woke {
+    now = Clock.monotonic()
+    due = shared_state.read(
+      Shared,
+      state => state.contests.keys_where((_, each) => each.is_alarm_due(now)),
+    )
+    for id in due {
+      tasks.isolated(
+        () => shared_state.change(Shared, (state, tx) => state.ring_alarm(edit tx, id, now))
+      ) catch why {
+        Log.line("a game's clock failed: {why}")
+      }
+    }
+  }
+}
+
+fn State.ring_alarm(edit self, edit tx: Tx, id: ContestId, now: MonotonicTime) {
+  edit due = @contests.get_to_edit(id) else return  // Its players may have just finished it.
+  due.ring_alarm(edit @mail, edit tx, now)
+  if due.is_over() { @dissolve(edit tx, id) }
 }
