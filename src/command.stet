@@ -5,7 +5,14 @@ import ./room { Name, max_name_size }
 
 const default_room: Name = "main"
 
-pub type Command = help | quit | join(name: Name, room: Name) | robot | start | move(Move)
+pub type Command =
+  | help
+  | quit
+  | join(name: Name, room: Name)
+  | rejoin(key: Text)
+  | robot
+  | start
+  | move(Move)
 
 // The commands that need a game.
 pub type Move =
@@ -22,6 +29,8 @@ pub fn parse(line: [u8]) -> Command fails Refusal {
     ["join", name] => :join(parse_name(name), default_room)
     ["join", name, room_name] => :join(parse_name(name), parse_name(room_name))
     ["join", ..] => fail because("it goes: join NAME, or join NAME ROOM")
+    ["rejoin", key] => :rejoin(key)
+    ["rejoin", ..] => fail because("it goes: rejoin KEY")
     ["robot"] => :robot
     ["start"] => :start
     ["look"] => :move(:look)

@@ -1,4 +1,5 @@
 // A game, and the people and robots who are playing it.
+import codec
 import shared_state { Tx }
 import ./command { Move }
 import ./game { Game }
@@ -23,21 +24,25 @@ type Countdown = stopped | running(ends: MonotonicTime, has_warned: Bool) | ran_
 // A round doesn't wait for someone who's away, meaning that they were gone when it opened.
 type Attention = thinking | done | away
 
-// `client` is none once the person has lost their connection.
-data Person { seat: Seat, client: ClientId?, attention: Attention = :thinking }
+// `client` is none while the person has no connection. Whoever has `key` can take over the seat.
+data Person { seat: Seat, key: Text, client: ClientId?, attention: Attention = :thinking }
 
 pub type Contest { game: Game, people: List<Person>, countdown: Countdown = :stopped }
 
 pub fn Contest.new(guests: [Guest], seed: Int) -> Contest {
   var people = List<Person>()
   for seat, guest in guests {
-    if guest.client is some(client) { people.push(Person { seat, client }) }
+    if guest.client is some(client) {
+      people.push(Person { seat, key: codec.hex(Random.bytes(16)), client })
+    }
   }
 
   Contest { game: Game(guests.map(guest => guest.name), seed), people }
 }
 
 pub fn Contest.clients(self) -> List<ClientId> { @people.filter_map(person => person.client) }
+
+pub fn Contest.keys(self) -> List<Text> { @people.map(person => person.key) }
 
 pub fn Contest.is_over(self) -> Bool { @game.board.phase is :over }
 
@@ -49,6 +54,7 @@ pub fn Contest.announce_start(self, edit mail: Mail, edit tx: Tx) {
   for person in @people {
     client = person.client else continue
     mail.send(edit tx, client, "The game begins. You build the {picture.mascot(person.seat).name}.")
+    mail.send(edit tx, client, "If you get cut off, come back with: rejoin {person.key}")
   }
 
   mail.send_to_all(edit tx, @clients(), report.overview(@game.board))
@@ -170,4 +176,30 @@ pub fn Contest.disconnect(edit self, edit mail: Mail, edit tx: Tx, client: Clien
   person.client = none
   news = "{@game.board.names[person.seat]} has left."
   mail.send_to_all(edit tx, @clients(), news)
+}
+
+// Gives the seat with this key to `client`, and returns the client that had it, if any.
+pub fn Contest.rejoin(
+  edit self,
+  edit mail: Mail,
+  edit tx: Tx,
+  client: ClientId,
+  key: Str,
+) -> ClientId? {
+  others = @clients()
+  edit person = @people.first_where(each => each.key == key) else panic("the key is for this game")
+  previous = replace(edit person.client, client)
+  if person.attention is :away { person.attention = :thinking }
+  seat = person.seat
+
+  if previous is none {
+    mail.send_to_all(edit tx, others, "{@game.board.names[seat]} is back.")
+  }
+
+  mail.send(edit tx, client, @briefing(seat))
+  if @countdown is :running(ends, _) {
+    mail.send(edit tx, client, time_left(max(ends - Clock.monotonic(), 0s)))
+  }
+
+  previous
 }

@@ -16,6 +16,7 @@ pub const commands: Text = """
     bid MILE DOLLARS     bid in secret; bid again to change it, or 0 to withdraw
     raise MILE FEET      add height in secret; say it again to change it
     done                 finish your turn
+    rejoin KEY           take your seat again after being cut off
     help                 show this
     quit                 hang up
   """

@@ -209,3 +209,46 @@ test "someone who has left is waited for in that round only" with scenarios {
     expect send("ann", "done\n").contains("DAY 2 OF 5: AUCTION")
   })
 }
+
+fn rejoin_line(transcript: Str) -> Text {
+  (_, rest) = transcript.cut_text("come back with: ")
+  "{(rest else panic("the transcript has no key")).lines()[0]}\n"
+}
+
+test "a key brings back a seat and its orders, and only its owner is told it" with scenarios {
+  with_server(() => {
+    _ = send("ann", "join ann\n")
+    key = rejoin_line(send("bob", "join bob\nstart\nbid 45 7\n"))
+    close("bob")
+    expect not send("ann", "done\n").contains(key)
+    expect send("ann", key) == "Sorry, you've already joined.\n"
+
+    guess = write_bytes("eve", "rejoin {"0".repeat(32)}\n{key}", 1s)
+    expect guess.bytes().ends_with("No game in progress has that key. Goodbye.\n")
+    expect guess.is_closed()
+
+    back = send("bob", key)
+    expect back.contains("pumpkin. Your secret orders: $7 for mile 45.\nThis round closes in 11")
+    expect receive("ann") == "bob is back.\n"
+    expect send("bob", "done\n").contains("Mile 45 goes to bob for $7.")
+  })
+}
+
+test "a deserted game waits for its player, and its key ends with it" with scenarios {
+  with_server(() => {
+    key = rejoin_line(send("ann", "join ann\nrobot\nstart\ndone\nquit\n"))
+    wait(1h)
+    expect send("again", key).contains("DAY 1 OF 5: BUILDING")
+    expect send("again", "done\n".repeat(9)).contains("GAME OVER")
+    expect send("again", key) == "No game in progress has that key. Goodbye.\n"
+  })
+}
+
+test "of several connections that use one key at once, just one keeps the seat" with scenarios {
+  with_server(() => {
+    key = rejoin_line(send("ann", "join ann\nrobot\nstart\n"))
+    replies = simulate(only: [], () => tasks.map_index(3, i => send("new-{i}", key)))
+    expect replies.count(reply => reply.ends_with("somewhere else. Goodbye.\n")) == 2
+    expect receive("ann") == "You've rejoined from somewhere else. Goodbye.\n"
+  })
+}

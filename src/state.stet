@@ -1,6 +1,6 @@
 // The state that all connections share. A change runs on a draft, so a command that's refused or
 // that panics leaves everything as it was.
-import shared_state { SharedState, Table, Tx, Visitor }
+import shared_state { KeyQueue, SharedState, Table, Tx, Visitor }
 import tasks
 import ./board { min_owners }
 import ./command { Command }
@@ -9,6 +9,9 @@ import ./help
 import ./mail { ClientId, Mail }
 import ./refusal { Refusal, because }
 import ./room { Name, Room }
+
+// Games that everyone has left are kept for them to rejoin. Past this many, the oldest is dropped.
+const max_deserted = 1000
 
 pub shared port Shared = SharedState<State>
 
@@ -22,6 +25,8 @@ pub type State {
   places: Table<ClientId, Place> = Table(),
   rooms: Table<Name, Room> = Table(),
   contests: Table<ContestId, Contest> = Table(),
+  keys: Table<Text, ContestId> = Table(),
+  deserted: KeyQueue<ContestId> = KeyQueue(),
   contests_started: Int = 0,
   fixed_seed: Int?,
 }
@@ -31,6 +36,8 @@ fn State.visit_tables(edit self, edit visitor: Visitor) {
   @places.visit(edit visitor)
   @rooms.visit(edit visitor)
   @contests.visit(edit visitor)
+  @keys.visit(edit visitor)
+  @deserted.visit(edit visitor)
 }
 
 // With a `fixed_seed`, every game has the same hills, plots and travelers.
@@ -56,7 +63,7 @@ pub fn State.disconnect(edit self, edit tx: Tx, client: ClientId) {
     }
     some(:playing(id)) => {
       @contests.at_to_edit(id).disconnect(edit @mail, edit tx, client)
-      if @contests.at(id).clients().is_empty() { @dissolve(edit tx, id) }
+      if @contests.at(id).clients().is_empty() { @desert(edit tx, id) }
     }
     none => {}
   }
@@ -70,11 +77,12 @@ pub fn State.run(edit self, edit tx: Tx, client: ClientId, command: Command) fai
     :help => @mail.send(edit tx, client, help.commands)
     :quit => @mail.send_last(edit tx, client, "Drive safely.")
     :join(name, room_name) => {
-      if @places.has(client) { fail because("you've already joined.") }
+      @refuse_if_placed(client)
       @rooms.get_or_insert(room_name, Room()).add_person(name, client)
       @places.put(client, :waiting(room_name))
       @greet_guest(edit tx, room_name)
     }
+    :rejoin(key) => @rejoin(edit tx, client, key)
     :robot => {
       room_name = @room_of(client)
       @rooms.at_to_edit(room_name).add_robot()
@@ -89,6 +97,28 @@ pub fn State.run(edit self, edit tx: Tx, client: ClientId, command: Command) fai
   }
 }
 
+fn State.rejoin(edit self, edit tx: Tx, client: ClientId, key: Str) fails Refusal {
+  @refuse_if_placed(client)
+  id = @keys.get(key)
+    else return @mail.send_last(edit tx, client, "No game in progress has that key. Goodbye.")
+
+  // The server may not have noticed yet that the old connection is dead.
+  if @contests.at_to_edit(id).rejoin(edit @mail, edit tx, client, key) is some(previous) {
+    @places.remove(previous)
+    @mail.send_last(edit tx, previous, "You've rejoined from somewhere else. Goodbye.")
+  }
+
+  @places.put(client, :playing(id))
+  @deserted.remove(id)
+}
+
+fn State.desert(edit self, edit tx: Tx, id: ContestId) {
+  @deserted.push_back(id)
+  if @deserted.size() > max_deserted and @deserted.first() is some(oldest) {
+    @dissolve(edit tx, oldest)
+  }
+}
+
 // Forgets a game, which frees its players to join another.
 fn State.dissolve(edit self, edit tx: Tx, id: ContestId) {
   for client in @contests.at(id).clients() {
@@ -96,7 +126,13 @@ fn State.dissolve(edit self, edit tx: Tx, id: ContestId) {
     @mail.send(edit tx, client, "Type join NAME to play again.")
   }
 
+  for key in @contests.at(id).keys() { @keys.remove(key) }
+  @deserted.remove(id)
   @contests.remove(id)
+}
+
+fn State.refuse_if_placed(self, client: ClientId) fails Refusal {
+  if @places.has(client) { fail because("you've already joined.") }
 }
 
 fn State.place_of(self, client: ClientId) -> Place fails Refusal {
@@ -138,6 +174,7 @@ fn State.start(edit self, edit tx: Tx, room_name: Name) fails Refusal {
   @contests_started += 1
   id = ContestId(@contests_started)
   for client in started.clients() { @places.put(client, :playing(id)) }
+  for key in started.keys() { @keys.put(key, id) }
   started.announce_start(edit @mail, edit tx)
   @contests.put(id, started)
 }
