@@ -1,4 +1,6 @@
 // The fixed texts that teach the game.
+import ./board { last_day, meal_price, starting_cash }
+import ./road { first_height, max_height }
 
 pub const welcome: Text = """
   THE BIGGER LOBSTER
@@ -6,7 +8,21 @@ pub const welcome: Text = """
   Type join NAME to play, or help for the rules.
   """
 
-pub const commands: Text = """
+pub const rules: Text = """
+
+  HOW TO PLAY
+  You start with ${starting_cash}. The richest owner after {last_day} days wins. Each day has:
+  1. An auction. Bids are secret, and are taken from the highest down. You pay
+     only if you win, and you win one plot a day at most. It comes with a diner
+     and a {first_height} ft statue.
+  2. Building, also in secret. A foot costs $1 up to 50 ft, $2 up to 100 ft,
+     and $3 up to the limit of {max_height} ft.
+  3. Traffic. A traveler who gets hungry drives on until the tip of a statue
+     comes into view ahead, and buys one ${meal_price} meal there. If two appear together,
+     the nearer wins. So a statue that shows over a hill can lure travelers
+     right past one that doesn't.
+  In the picture, : is a hill, # a billboard, | a statue and $ a plot for sale.
+
   COMMANDS
     join NAME [ROOM]     wait for a game; friends can agree on a ROOM
     robot                add a computer rival

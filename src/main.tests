@@ -17,7 +17,9 @@ test "a visitor is greeted, forgiven a typo, and can quit" with scenarios {
   with_server(() => {
     expect receive("ann").starts_with("THE BIGGER LOBSTER\n")
     expect send("ann", "\nhlep\n") == "Sorry, that isn't a command. Type: help\n"
-    expect send("ann", "HELP\r\n").contains("COMMANDS")
+    rules = send("ann", "HELP\r\n")
+    expect rules.contains("You start with $300.") and rules.contains("COMMANDS")
+    expect rules.lines().all(line => line.size <= 80)
 
     reply = write_bytes("ann", "quit\nhelp\n", 1s)
     expect reply.bytes() == "Drive safely.\n"

@@ -74,7 +74,7 @@ pub fn State.disconnect(edit self, edit tx: Tx, client: ClientId) {
 
 pub fn State.run(edit self, edit tx: Tx, client: ClientId, command: Command) fails Refusal {
   match command {
-    :help => @mail.send(edit tx, client, help.commands)
+    :help => @mail.send(edit tx, client, help.rules)
     :quit => @mail.send_last(edit tx, client, "Drive safely.")
     :join(name, room_name) => {
       @refuse_if_placed(client)
