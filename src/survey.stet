@@ -3,7 +3,7 @@ import ./board { Board, meal_price }
 import ./picture
 import ./plan { Plan, Raise }
 import ./refusal { Refusal, because }
-import ./road { Height, Mile, Road, Seat, Statue, first_height, max_height }
+import ./road { Height, Mile, Road, Seat, Statue, first_height, max_height, miles }
 import ./traffic
 
 const table_step = 10
@@ -31,21 +31,24 @@ pub fn report(board: Board, seat: Seat, plan: Plan, mile: Mile, feet: Size) -> T
     {picture.visibility(site, mile)}
     {picture.territory(site)}
     {board.names[statue.owner]} would sell {meals.with_noun("meal", "meals")} today in all, for ${meals * meal_price}.
+    If it were raised (seen counts the miles marked o, where it's in view):
     {table}
     """
 }
 
-// For each of several raises, its price and all the meals that the owner would then sell.
+// For each of several raises, its price, how many miles the statue would be seen from, and all the
+// meals that its owner would sell.
 fn price_table(board: Board, site: Road, mile: Mile, statue: Statue) -> Text {
-  var feet = "feet ", prices = "cost ", meals = "meals", trial = copy site
+  var feet = "feet ", prices = "cost ", sight = "seen ", meals = "meals", trial = copy site
   for height in statue.height..=max_height by table_step {
     trial.raise(mile, height)
     feet.add(cell("+{height - statue.height}"))
     prices.add(cell("${price(mile, statue.height, height)}"))
+    sight.add(cell("{List.filled_by(miles, from => trial.can_see(from, mile)).count(can => can)}"))
     meals.add(cell("{traffic.drive(trial, board.travelers)[statue.owner]}"))
   }
 
-  "{feet}\n{prices}\n{meals}"
+  "{feet}\n{prices}\n{sight}\n{meals}"
 }
 
 fn price(mile: Mile, from: Height, to: Height) -> Int {

@@ -14,9 +14,10 @@ test "a survey's forecast is what the day brings, when no rival builds" {
 
   expect forecast.contains("ann would sell {day.meals[0]} meals today")
   expect forecast.contains(picture.territory(day.road))
-  [.., costs, meals] = forecast.lines() else panic("a survey ends with its table")
+  [.., costs, sight, meals] = forecast.lines() else panic("a survey ends with its table")
   column = 1 + feet / table_step
   expect costs.words().get(column) == "${day.plans[0].price()}"
+  expect sight.words().get(column) == "{picture.visibility(day.road, plot).count("o")}"
   expect meals.words().get(column) == "{day.meals[0]}"
   expect forecast.lines().all(line => line.size <= 80)
 }
