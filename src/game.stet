@@ -119,6 +119,12 @@ pub fn Game.raise(edit self, seat: Seat, mile: Mile, feet: Size) fails Refusal {
     any raise in @plans[seat].raises { raise.mile == mile and raise.to == raise.from + feet }
   }
 
+  // Nothing goes on the bill but what the owner asked for.
+  claim every raise in @plans[seat].raises {
+    is_replaced = succeeds and raise.mile == mile
+    if is_replaced { raise.to == raise.from + feet } else { (old @plans)[seat].raises.has(raise) }
+  }
+
   if @board.phase is not :building { fail because("building starts after the auction.") }
   statue = @board.own_statue(seat, mile)
   var draft = @plans[seat]
@@ -170,6 +176,13 @@ pub fn Game.close_building(edit self) -> Day {
   claim every seat in 0..max_owners {
     every raise in (old @plans)[seat].raises {
       @board.road.statue_at(raise.mile) == Statue { owner: seat, height: raise.to }
+    }
+  }
+
+  // Nothing else beside the road changes.
+  claim every mile in 0..miles {
+    @board.road.spots[mile] == (old @board).road.spots[mile] or any seat in 0..max_owners {
+      any raise in (old @plans)[seat].raises { raise.mile == mile }
     }
   }
 
