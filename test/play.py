@@ -1,42 +1,87 @@
 #!/usr/bin/env python3
 """Plays the built server over real sockets."""
 import os
+import re
 import socket
 import subprocess
+from concurrent.futures import ThreadPoolExecutor
 
 PORT = int(os.environ["PORT"])
 
 
 class Player:
-    def __init__(self):
+    def __init__(self, name):
+        self.name = name
         self.socket = socket.create_connection(("127.0.0.1", PORT), timeout=60)
         self.lines = self.socket.makefile("r")
 
     def say(self, line):
         self.socket.sendall(line.encode() + b"\n")
 
-    def read_until(self, text):
-        """Returns all that arrives, up to the end of the first line that has `text`."""
+    def read_until(self, *texts):
+        """Returns all that arrives, up to the end of the first line that has one of `texts`."""
         seen = ""
         for line in self.lines:
             seen += line
-            if text in line:
+            if any(text in line for text in texts):
                 return seen
-        raise AssertionError(f"the server hung up before {text!r}, after:\n{seen}")
+        raise AssertionError(f"the server hung up before {texts}, after:\n{seen}")
 
 
-def visit():
-    player = Player()
-    player.read_until("THE BIGGER LOBSTER")
-    player.say("quit")
-    player.read_until("Drive safely.")
+def play_to_the_end(player, style):
+    """Bids on every plot and raises every statue, and checks the books after each day."""
+    mascot = re.search(r"You build the (\w+)", player.read_until("You build"))[1]
+    cash = 300
+    board = player.read_until("Type: survey")
+    for _ in range(5):
+        for plot in re.findall(r"mile (\d+)", re.search(r"For sale.*", board)[0]):
+            player.say(f"survey {plot}\nbid {plot} {min(cash, 1 + (style * int(plot)) % 90)}")
+        player.say("done")
+        board = player.read_until("Type: survey")
+        cash -= sum(map(int, re.findall(rf"goes to {player.name} for \$(\d+)", board)))
+        holdings = re.search(rf"{player.name} has \$(\d+)(.*)", board)
+        assert int(holdings[1]) == cash >= 0, board
+
+        for mile in re.findall(r"mile (\d+)", holdings[2]):
+            player.say(f"raise {mile} {style % 45}")
+        player.say("done")
+        board = player.read_until("Type: survey", "play again")
+        sold = [int(meals) for meals in re.findall(r"sold (\d+) meals? for", board)]
+        assert sum(sold) + int(re.search(r"(\d+) travelers? left", board)[1]) == 200, board
+        meals = sum(map(int, re.findall(rf"Your {mascot} at mile \d+ sold (\d+)", board)))
+        cash += 4 * meals - int(re.search(rf"{player.name} sold .* spent \$(\d+)", board)[1])
+        assert re.search(rf"{player.name} has \${cash}\b", board), board
+    assert "GAME OVER" in board
+
+
+def many_games_at_once():
+    """Fifty full games, of which every other one has two robots."""
+    players = []
+    for room in range(50):
+        for seat in range(2 if room % 2 else 4):
+            players.append(Player(f"p{seat}"))
+            players[-1].say(f"join p{seat} room{room}")
+            if seat < 3:
+                players[-1].read_until("Waiting:")
+        if room % 2:
+            players[-1].say("robot\nrobot")
+    with ThreadPoolExecutor(len(players)) as pool:
+        list(pool.map(play_to_the_end, players, range(len(players))))
+
+
+def a_flood_that_never_reads_delays_nobody():
+    flooder, other = Player("flooder"), Player("other")
+    flooder.say("join flooder flood\nrobot\nstart" + "\nlook" * 10_000)
+    other.say("join other calm\nrobot\nstart")
+    play_to_the_end(other, 7)
 
 
 command = [os.environ["PROGRAM"], "--listen", f"127.0.0.1:{PORT}"]
 server = subprocess.Popen(command, stdout=subprocess.PIPE, text=True)
 try:
     assert server.stdout.readline().startswith("listening on")
-    visit()
+    many_games_at_once()
+    a_flood_that_never_reads_delays_nobody()
     server.terminate()
     assert server.wait(10) == 0
 finally:
