@@ -13,3 +13,20 @@
 5. Nobody learns my bids or my building plans before the round closes.
 6. I pay only for what I asked for and got, and never more than I have.
 7. Nobody can play my seat, or hold up my game by going quiet.
+
+## Other rules
+- A traveler's eye is 5 ft above the road, and they look once at each mile, starting where they get hungry. A statue at their own mile isn't ahead.
+- Each game has three billboards, 30 ft tall, which never move and advertise nobody's diner.
+- An owner's captured stretches are the miles where a traveler who gets hungry there ends up at their diner.
+- The first auction has one plot more than there are owners. Later ones have one plot, or two with four owners. An unsold plot isn't offered again.
+- Of equal bids, the earlier wins, and a changed bid counts as new. Robots bid last. Losing bids are never shown.
+- Orders can be changed after `done`, until the round closes. `raise MILE 0` cancels a raise.
+- Owners who tie for the most cash share the win. Statues count for nothing at the end.
+- Mascots go by the order of joining: lobster, pumpkin, boot, teapot.
+- A room starts its game when a fourth player or robot joins, and is then free for others. Anyone in a room may add a robot or start.
+- Names of players and rooms are 1 to 12 ASCII letters or digits. All input is read in lower case.
+- For three seconds after the clock closes a round, `done` is refused, since it was probably meant for that round.
+- Someone who leaves keeps their diners and their orders. Rounds that open while they're gone don't wait for them.
+- Rejoining hangs up the seat's old connection. A wrong key hangs up the new one, and a key stops working when its game ends.
+- The 1,000 games that were most recently deserted by all their players are kept for rejoining.
+- A mistyped command is only refused, since people type by hand. A connection is closed for a line over 256 bytes, 30 minutes without input, or falling more than 64 KB behind.
