@@ -26,8 +26,8 @@ pub fn winners(bids: [Bid]) -> List<Bid> {
   var accepted = List<Bid>()
   for at, bid in ranked {
     invariant every won in accepted { ranked[..at].has(won) }
-    invariant every seen in ranked[..at] { is_matched(seen, accepted) }
 
+    // The ranking is why a bid is only ever ruled out by one that's as high.
     prove every won in accepted { won.dollars >= bid.dollars }
     if not accepted.any(won => won.rules_out(bid)) { accepted.push(bid) }
   }

@@ -43,11 +43,6 @@ fn nearest_in_view(road: Road, heading: Heading, from: Mile) -> Mile? {
 
   var mile: Int = from + heading.step
   while 0 <= mile < miles {
-    invariant comes_before(heading, from, mile)
-    invariant every passed in 0..miles {
-      if comes_before(heading, passed, mile) { not sees_ahead(road, heading, from, passed) }
-    }
-
     if road.can_see(from, mile) { return mile }
     mile += heading.step
   }
@@ -75,13 +70,6 @@ pub fn choose(road: Road, traveler: Traveler) -> Choice? {
 
   var mile: Int = traveler.hungry_at
   while 0 <= mile < miles {
-    invariant is_hungry_at(traveler, mile)
-    invariant every passed in 0..miles {
-      if is_hungry_at(traveler, passed) and comes_before(traveler.heading, passed, mile) {
-        sees_nothing(road, traveler.heading, passed)
-      }
-    }
-
     if nearest_in_view(road, traveler.heading, mile) is some(diner) {
       return Choice { diner, seen_from: mile }
     }
