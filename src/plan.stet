@@ -10,13 +10,36 @@ fn price_from_the_ground(height: Height) -> Int {
   height + max(height - 50, 0) + max(height - 100, 0)
 }
 
+// The claims' own account of prices, which goes a foot at a time.
+pub spec fn cost_of_feet(from: Int, to: Int) -> Int {
+  decreases max(to - from, 0)
+
+  if to <= from { return 0 }
+  top_foot = if to <= 50 { 1 } else if to <= 100 { 2 } else { 3 }
+  cost_of_feet(from, to - 1) + top_foot
+}
+
+pub spec fn bill_for(raises: [Raise]) -> Int {
+  raises.sum(raise => cost_of_feet(raise.from, raise.to))
+}
+
+proof fn feet_add_up(from: Height, to: Height) {
+  require from <= to
+
+  claim cost_of_feet(from, to) == price_from_the_ground(to) - price_from_the_ground(from)
+
+  if from < to { feet_add_up(from, to - 1) }
+}
+
 pub fn Raise.price(self) -> Int {
+  claim result == cost_of_feet(@from, @to) by { feet_add_up(@from, @to) }
   claim @to - @from <= result <= 3 * (@to - @from)
 
   price_from_the_ground(@to) - price_from_the_ground(@from)
 }
 
 pub fn Plan.price(self) -> Int {
+  claim result == bill_for(@raises)
   claim result >= 0
 
   @raises.sum(raise => raise.price())
