@@ -5,7 +5,7 @@ import ./auction { Bid }
 import ./board { Board, last_day, meal_price, min_owners, starting_cash }
 import ./plan { Plan, Raise }
 import ./refusal { Refusal, because }
-import ./road { Mile, Road, Seat, Statue, first_height, max_owners, miles }
+import ./road { Mile, Road, Seat, Statue, first_height, max_height, max_owners, miles }
 import ./scenery
 import ./traffic { Traveler }
 
@@ -47,8 +47,17 @@ pub fn Game.new(take names: List<Text>, seed: Int) -> Game {
 // Replaces the owner's earlier bid for this plot, if any. A bid of 0 only withdraws that one.
 pub fn Game.bid(edit self, seat: Seat, plot: Mile, dollars: Size) fails Refusal {
   // A bid shows nowhere, and whether it's accepted doesn't depend on anyone else's.
-  claim identical(@board, old @board)
+  claim identical(self, Game { ..old self, bids: @bids })
   claim succeeds == (@board.is_for_sale(plot) and dollars <= @board.cash[seat])
+  claim if fails { @bids == old @bids }
+
+  // All other bids stay, in the order that breaks ties, and this one goes to the back.
+  claim if succeeds {
+    others = (old @bids).filter(bid => not (bid.seat == seat and bid.plot == plot))
+    @bids == if dollars == 0 { others } else { others + [Bid { seat, plot, dollars }] }
+  }
+
+  // Nobody is held to a bid that they didn't make, or that they took back.
   claim if succeeds and dollars > 0 { @bids.has(Bid { seat, plot, dollars }) }
   claim every bid in @bids {
     is_replaced = succeeds and bid.seat == seat and bid.plot == plot
@@ -65,6 +74,7 @@ pub fn Game.bid(edit self, seat: Seat, plot: Mile, dollars: Size) fails Refusal 
 // Only `seat` may be shown these.
 pub fn Game.bids_of(self, seat: Seat) -> List<Bid> {
   claim every bid in result { bid.seat == seat }
+  claim every bid in @bids { result.has(bid) == (bid.seat == seat) }
 
   @bids.filter(bid => bid.seat == seat)
 }
@@ -112,8 +122,9 @@ spec fn is_settled(before: Board, after: Board, sales: [Bid]) -> Bool {
 // Replaces the owner's earlier order for this statue, if any. Adding 0 feet only cancels that one.
 pub fn Game.raise(edit self, seat: Seat, mile: Mile, feet: Size) fails Refusal {
   // A plan shows nowhere, and touches nobody else's.
-  claim identical(@board, old @board)
+  claim identical(self, Game { ..old self, plans: @plans })
   claim every other in 0..max_owners { other == seat or @plans[other] == (old @plans)[other] }
+  claim succeeds == may_raise(@board, (old @plans)[seat], seat, mile, feet)
   claim if fails { @plans == old @plans }
   claim if succeeds and feet > 0 {
     any raise in @plans[seat].raises { raise.mile == mile and raise.to == raise.from + feet }
@@ -125,6 +136,11 @@ pub fn Game.raise(edit self, seat: Seat, mile: Mile, feet: Size) fails Refusal {
     if is_replaced { raise.to == raise.from + feet } else { (old @plans)[seat].raises.has(raise) }
   }
 
+  // The orders for the owner's other statues stay.
+  claim every raise in (old @plans)[seat].raises {
+    raise.mile == mile or @plans[seat].raises.has(raise)
+  }
+
   if @board.phase is not :building { fail because("building starts after the auction.") }
   statue = @board.own_statue(seat, mile)
   var draft = @plans[seat]
@@ -134,6 +150,16 @@ pub fn Game.raise(edit self, seat: Seat, mile: Mile, feet: Size) fails Refusal {
   }
 
   @adopt(seat, draft)
+}
+
+// The statue is this owner's, its new height is legal, and they can pay for it on top of their
+// orders for other statues.
+spec fn may_raise(board: Board, ordered: Plan, seat: Seat, mile: Mile, feet: Size) -> Bool {
+  :statue(statue) = board.road.spots[mile].roadside else return false
+  if statue.owner != seat or statue.height + feet > max_height { return false }
+  others = ordered.raises.filter(raise => raise.mile != mile)
+  bill = plan.bill_for(others) + plan.cost_of_feet(statue.height, statue.height + feet)
+  board.phase is :building and bill <= board.cash[seat]
 }
 
 fn Game.adopt(edit self, seat: Seat, take draft: Plan) fails Refusal {

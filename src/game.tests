@@ -24,6 +24,17 @@ test "a bid can be changed or withdrawn, and a refused one leaves the last in pl
   expect game.bids_of(1) == []
 }
 
+test "a changed bid goes behind the others, which keep their order" {
+  var game = new_game()
+  [first, second, _] = copy game.board.plots else panic("two owners get three plots")
+  game.bid(0, first, 20)
+  game.bid(1, first, 20)
+  game.bid(0, second, 5)
+  game.bid(0, first, 20)
+  expect game.close_bidding()
+    == [Bid { seat: 1, plot: first, dollars: 20 }, Bid { seat: 0, plot: second, dollars: 5 }]
+}
+
 // Ann has bought the first plot for $200 and Bob the second for $1.
 fn building_game() -> Game {
   var game = new_game()
@@ -49,6 +60,24 @@ test "only the owner can raise a statue, and only within their means and the cou
   )
   game.raise(1, game.board.plots[1], 0)
   expect game.plan_of(1) == Plan {}
+}
+
+test "orders for two statues share one bill, and changing one leaves the other" {
+  var game = building_game()
+  first = game.board.plots[0]
+  _ = game.close_building()
+  second = game.board.plots[0]
+  game.bid(0, second, game.board.cash[0] - 50)
+  _ = game.close_bidding()
+
+  game.raise(0, first, 30)
+  game.raise(0, second, 5)
+  expect game.raise(0, second, 21) fails because(
+    "that would bring your bill to $51, and you have $50."
+  )
+  game.raise(0, second, 20)
+  built = game.close_building().road
+  expect (built.statue_at(first)?.height, built.statue_at(second)?.height) == (40, 30)
 }
 
 test "a day builds the plans, pays for the meals and opens the next auction" {
