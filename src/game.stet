@@ -86,6 +86,11 @@ pub fn Game.close_bidding(edit self) -> List<Bid> {
   claim result == auction.winners(old @bids)
   claim is_settled(old @board, @board, result)
 
+  // Building comes next, for the same day's travelers, and with nothing ordered yet.
+  claim @board == Board { ..old @board, cash: @board.cash, road: @board.road, phase: :building }
+  claim has_same_hills((old @board).road, @board.road)
+  claim @bids.is_empty() and every seat in 0..max_owners { @plans[seat] == Plan {} }
+
   sales = auction.winners(replace(edit @bids, []))
   spec before = @board
   for at, sale in sales {
@@ -117,6 +122,10 @@ spec fn is_settled(before: Board, after: Board, sales: [Bid]) -> Bool {
   }
 
   are_delivered and losers_pay_nothing and statues_stay
+}
+
+spec fn has_same_hills(before: Road, after: Road) -> Bool {
+  every mile in 0..miles { after.spots[mile].ground == before.spots[mile].ground }
 }
 
 // Replaces the owner's earlier order for this statue, if any. Adding 0 feet only cancels that one.
@@ -206,10 +215,33 @@ pub fn Game.close_building(edit self) -> Day {
   }
 
   // Nothing else beside the road changes.
+  claim has_same_hills((old @board).road, @board.road)
   claim every mile in 0..miles {
-    @board.road.spots[mile] == (old @board).road.spots[mile] or any seat in 0..max_owners {
-      any raise in (old @plans)[seat].raises { raise.mile == mile }
+    @board.road.spots[mile] == (old @board).road.spots[mile] or is_ordered(old @plans, mile)
+  }
+
+  // Whatever is built today, a statue only goes out of view behind another one that was raised.
+  claim every from in 0..miles {
+    every to in 0..miles {
+      is_lost =
+        road.is_in_view((old @board).road, from, to) and not road.is_in_view(@board.road, from, to)
+      if is_lost {
+        any mile in min(from, to) + 1..max(from, to) { is_ordered(old @plans, mile) }
+      }
     }
+  }
+
+  // The day's record has the orders that were billed and the meals that were paid for.
+  claim result.number == (old @board).day and result.plans == old @plans
+  claim result.travelers == (old @board).travelers
+  claim result.meals == traffic.drive(result.road, result.travelers)
+
+  // No order is billed again, and the game ends after its last day and no sooner.
+  claim every seat in 0..max_owners { @plans[seat] == Plan {} }
+  claim if (old @board).day == last_day {
+    @board.phase is :over
+  } else {
+    @board.phase is :bidding and @board.day == (old @board).day + 1
   }
 
   plans = replace(edit @plans, [Plan {}, Plan {}, Plan {}, Plan {}])
@@ -231,4 +263,10 @@ pub fn Game.close_building(edit self) -> Day {
   }
 
   day
+}
+
+spec fn is_ordered(plans: [Plan; max_owners], mile: Int) -> Bool {
+  any seat in 0..max_owners {
+    any raise in plans[seat].raises { raise.mile == mile }
+  }
 }
