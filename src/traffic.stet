@@ -35,6 +35,10 @@ spec fn is_hungry_at(traveler: Traveler, mile: Int) -> Bool {
   not comes_before(traveler.heading, mile, traveler.hungry_at)
 }
 
+spec fn miles_left(heading: Heading, mile: Int) -> Int {
+  if heading is :east { miles - mile } else { mile + 1 }
+}
+
 fn nearest_in_view(road: Road, heading: Heading, from: Mile) -> Mile? {
   claim match result {
     some(diner) => is_nearest_in_view(road, heading, from, diner)
@@ -43,6 +47,8 @@ fn nearest_in_view(road: Road, heading: Heading, from: Mile) -> Mile? {
 
   var mile: Int = from + heading.step
   while 0 <= mile < miles {
+    decreases miles_left(heading, mile)
+
     if road.can_see(from, mile) { return mile }
     mile += heading.step
   }
@@ -52,6 +58,9 @@ fn nearest_in_view(road: Road, heading: Heading, from: Mile) -> Mile? {
 
 // Returns none for a traveler who leaves the highway hungry.
 pub fn choose(road: Road, traveler: Traveler) -> Choice? {
+  claim never panics
+  claim terminates
+
   // The statue is ahead and in view, and no nearer one is.
   claim if result is some(choice) {
     is_hungry_at(traveler, choice.seen_from)
@@ -70,6 +79,8 @@ pub fn choose(road: Road, traveler: Traveler) -> Choice? {
 
   var mile: Int = traveler.hungry_at
   while 0 <= mile < miles {
+    decreases miles_left(traveler.heading, mile)
+
     if nearest_in_view(road, traveler.heading, mile) is some(diner) {
       return Choice { diner, seen_from: mile }
     }
@@ -110,6 +121,8 @@ pub spec fn eats_with(road: Road, traveler: Traveler, seat: Int) -> Bool {
 
 // Drives every traveler once, and returns how many meals each owner sells.
 pub fn drive(road: Road, travelers: [Traveler]) -> [Int; max_owners] {
+  claim never panics
+  claim terminates
   claim every seat in 0..max_owners {
     result[seat] == travelers.count(traveler => eats_with(road, traveler, seat))
   }
