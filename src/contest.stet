@@ -1,4 +1,6 @@
 // A game, and the people and robots who are playing it.
+part secrecy
+
 import codec
 import shared_state { Tx }
 import ./command { Move }
@@ -7,7 +9,7 @@ import ./mail { ClientId, Mail }
 import ./picture
 import ./refusal { Refusal, because }
 import ./report
-import ./road { Seat }
+import ./road { Mile, Seat }
 import ./robot
 import ./room { Guest }
 import ./survey
@@ -60,8 +62,26 @@ pub fn Contest.announce_start(self, edit mail: Mail, edit tx: Tx) {
   mail.send_to_all(edit tx, @clients(), report.overview(@game.board))
 }
 
-pub fn Contest.play(edit self, edit mail: Mail, edit tx: Tx, client: ClientId, move: Move)
-    fails Refusal {
+pub fn Contest.play(
+  edit self,
+  edit mail: Mail,
+  edit tx: Tx,
+  client: ClientId,
+  move: Move,
+  now: MonotonicTime,
+) fails Refusal {
+  // Nobody else is sent anything, not even a sign that an order was given.
+  claim if move is not :done {
+    every other: ClientId {
+      other == client or mail.outbox_of(other) == (old mail).outbox_of(other)
+    }
+  }
+
+  claim if move is not :done {
+    identical(self, Contest { ..old self, game: @game })
+      and identical(@game.board, (old @game).board)
+  }
+
   seat = @people[@position_of(client)].seat
   match move {
     :look => mail.send(edit tx, client, @briefing(seat))
@@ -76,7 +96,7 @@ pub fn Contest.play(edit self, edit mail: Mail, edit tx: Tx, client: ClientId, m
       @game.raise(seat, mile, feet)
       mail.send(edit tx, client, @orders(seat))
     }
-    :done => @finish_turn(edit mail, edit tx, client)
+    :done => @finish_turn(edit mail, edit tx, client, now)
   }
 }
 
@@ -88,8 +108,13 @@ fn Contest.briefing(self, seat: Seat) -> Text {
   "{report.overview(@game.board)}\nYou build the {picture.mascot(seat).name}. {@orders(seat)}"
 }
 
-fn Contest.finish_turn(edit self, edit mail: Mail, edit tx: Tx, client: ClientId) fails Refusal {
-  now = Clock.monotonic()
+fn Contest.finish_turn(
+  edit self,
+  edit mail: Mail,
+  edit tx: Tx,
+  client: ClientId,
+  now: MonotonicTime,
+) fails Refusal {
   if @countdown is :ran_out(at) and now - at < late_done_time {
     fail because("that round has just closed, and this is a new one.")
   }
@@ -134,6 +159,12 @@ pub fn Contest.ring_alarm(edit self, edit mail: Mail, edit tx: Tx, now: Monotoni
 }
 
 fn Contest.close_round(edit self, edit mail: Mail, edit tx: Tx) {
+  claim @game.board.phase != (old @game).board.phase
+
+  // No robot peeks at anyone's orders, and no report can show a losing bid.
+  claim never uses Game.bids_of
+  claim never uses Game.plan_of
+
   @countdown = :stopped
 
   // Robots go last, so a person wins a tie with one.
@@ -185,6 +216,7 @@ pub fn Contest.rejoin(
   edit tx: Tx,
   client: ClientId,
   key: Str,
+  now: MonotonicTime,
 ) -> ClientId? {
   others = @clients()
   edit person = @people.first_where(each => each.key == key) else panic("the key is for this game")
@@ -197,9 +229,7 @@ pub fn Contest.rejoin(
   }
 
   mail.send(edit tx, client, @briefing(seat))
-  if @countdown is :running(ends, _) {
-    mail.send(edit tx, client, time_left(max(ends - Clock.monotonic(), 0s)))
-  }
+  if @countdown is :running(ends, _) { mail.send(edit tx, client, time_left(max(ends - now, 0s))) }
 
   previous
 }

@@ -52,9 +52,19 @@ pub fn Game.bid(edit self, seat: Seat, plot: Mile, dollars: Size) fails Refusal 
   claim if fails { @bids == old @bids }
 
   // All other bids stay, in the order that breaks ties, and this one goes to the back.
+  claim if succeeds { @bids == with_bid(old @bids, Bid { seat, plot, dollars }) }
+
+  // So what it does to the bidder's own bids depends on nobody else's, and it touches no rival's.
   claim if succeeds {
-    others = (old @bids).filter(bid => not (bid.seat == seat and bid.plot == plot))
-    @bids == if dollars == 0 { others } else { others + [Bid { seat, plot, dollars }] }
+    made_by(@bids, seat) == with_bid(made_by(old @bids, seat), Bid { seat, plot, dollars })
+  } by {
+    bids_are_separate(old @bids, Bid { seat, plot, dollars }, seat)
+  }
+
+  claim every other in 0..max_owners {
+    other == seat or has_same_orders(self, old self, other)
+  } by {
+    bids_are_separate(old @bids, Bid { seat, plot, dollars }, other)
   }
 
   // Nobody is held to a bid that they didn't make, or that they took back.
@@ -69,6 +79,18 @@ pub fn Game.bid(edit self, seat: Seat, plot: Mile, dollars: Size) fails Refusal 
   if dollars > @board.cash[seat] { fail because("you have only ${@board.cash[seat]}.") }
   @bids.retain(bid => bid.seat != seat or bid.plot != plot)
   if dollars > 0 { @bids.push(Bid { seat, plot, dollars }) }
+}
+
+spec fn with_bid(bids: [Bid], new: Bid) -> [Bid] {
+  others = bids.filter(bid => not (bid.seat == new.seat and bid.plot == new.plot))
+  if new.dollars == 0 { others } else { others + [new] }
+}
+
+spec fn made_by(bids: [Bid], seat: Seat) -> [Bid] { bids.filter(bid => bid.seat == seat) }
+
+proof fn bids_are_separate(bids: [Bid], new: Bid, seat: Seat) {
+  claim made_by(with_bid(bids, new), seat)
+    == if seat == new.seat { with_bid(made_by(bids, seat), new) } else { made_by(bids, seat) }
 }
 
 // Only `seat` may be shown these.
@@ -185,6 +207,11 @@ fn Game.adopt(edit self, seat: Seat, take draft: Plan) fails Refusal {
 
 // Only `seat` may be shown this.
 pub fn Game.plan_of(self, seat: Seat) -> Plan { @plans[seat] }
+
+// This owner has the same bids and the same plan in both games.
+pub spec fn has_same_orders(a: Game, b: Game, seat: Seat) -> Bool {
+  made_by(a.bids, seat) == made_by(b.bids, seat) and a.plans[seat] == b.plans[seat]
+}
 
 // What happened on a day. All of it is public once the day is over.
 pub data Day {

@@ -29,8 +29,14 @@ pub fn Mail.open(edit self) -> ClientId {
 
 pub fn Mail.close(edit self, client: ClientId) { @outboxes.remove(client) }
 
+pub spec fn Mail.outbox_of(self, client: ClientId) -> Outbox? { @outboxes.get(client) }
+
 // Adds `message` and a line ending.
 pub fn Mail.send(edit self, edit tx: Tx, client: ClientId, message: Str) {
+  claim every other: ClientId {
+    other == client or @outbox_of(other) == (old self).outbox_of(other)
+  }
+
   if @outboxes.at(client).text.size + message.size > max_outbox_size {
     @send_last(edit tx, client, "You've fallen too far behind. Goodbye.")
   } else {

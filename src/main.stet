@@ -4,8 +4,14 @@ import net
 import system
 import tasks
 import server/listener
+import ./contest { Contest }
+import ./game { Game }
 import ./state { Shared }
 import ./talk
+
+// Secret orders are read only by the methods that secrecy.stet covers.
+claim never uses Game.bids_of except [Contest.play, Contest.rejoin]
+claim never uses Game.plan_of except [Contest.play, Contest.rejoin]
 
 data Options is cli.Cli {
   listen: net.Address,  // where players connect

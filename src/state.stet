@@ -91,7 +91,7 @@ pub fn State.run(edit self, edit tx: Tx, client: ClientId, command: Command) fai
     :start => @start(edit tx, @room_of(client))
     :move(move) => {
       id = @contest_of(client)
-      @contests.at_to_edit(id).play(edit @mail, edit tx, client, move)
+      @contests.at_to_edit(id).play(edit @mail, edit tx, client, move, Clock.monotonic())
       if @contests.at(id).is_over() { @dissolve(edit tx, id) }
     }
   }
@@ -103,7 +103,8 @@ fn State.rejoin(edit self, edit tx: Tx, client: ClientId, key: Str) fails Refusa
     else return @mail.send_last(edit tx, client, "No game in progress has that key. Goodbye.")
 
   // The server may not have noticed yet that the old connection is dead.
-  if @contests.at_to_edit(id).rejoin(edit @mail, edit tx, client, key) is some(previous) {
+  if @contests.at_to_edit(id).rejoin(edit @mail, edit tx, client, key, Clock.monotonic())
+      is some(previous) {
     @places.remove(previous)
     @mail.send_last(edit tx, previous, "You've rejoined from somewhere else. Goodbye.")
   }

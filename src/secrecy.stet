@@ -1,0 +1,126 @@
+// Proves that nobody learns a rival's orders while a round is open. Each proof runs one event
+// twice, with different secrets, and compares what one reader is sent. Nothing calls this code.
+part of contest
+
+// All that can happen to a contest once it has started. Add a case and a proof for each new method
+// that the server calls with its Mail.
+type Event = moves(ClientId, Move) | leaves(ClientId) | rejoins(ClientId, key: Text) | alarm
+
+// One run has the contest's own game, and the other has `other_game` in its place.
+pub data Trial {
+  contest: Contest,
+  other_game: Game,
+  mail: Mail,
+  tx: Tx,
+  now: MonotonicTime,
+  reader: ClientId,
+}
+
+data Outcome { contest: Contest, mail: Mail, refusal: Refusal? }
+
+// Bids and raises have their own proofs, since one for all moves is slow.
+pub fn a_bid_tells_nothing(
+  trial: Trial,
+  client: ClientId,
+  plot: Mile,
+  dollars: Size,
+) -> ProofOnly<Bool> fails nothing {
+  claim result
+
+  tells_nothing(trial, :moves(client, :bid(plot, dollars)))
+}
+
+pub fn a_raise_tells_nothing(
+  trial: Trial,
+  client: ClientId,
+  mile: Mile,
+  feet: Size,
+) -> ProofOnly<Bool> fails nothing {
+  claim result
+
+  tells_nothing(trial, :moves(client, :raise(mile, feet)))
+}
+
+pub fn other_moves_tell_nothing(trial: Trial, client: ClientId, move: Move) -> ProofOnly<Bool>
+    fails nothing {
+  claim result
+
+  if move is :bid(_, _) | :raise(_, _) { return proof_only(true) }
+  tells_nothing(trial, :moves(client, move))
+}
+
+pub fn leaving_tells_nothing(trial: Trial, client: ClientId) -> ProofOnly<Bool> fails nothing {
+  claim result
+
+  tells_nothing(trial, :leaves(client))
+}
+
+pub fn rejoining_tells_nothing(trial: Trial, client: ClientId, key: Text) -> ProofOnly<Bool>
+    fails nothing {
+  claim result
+
+  tells_nothing(trial, :rejoins(client, key))
+}
+
+pub fn the_clock_tells_nothing(trial: Trial) -> ProofOnly<Bool> fails nothing {
+  claim result
+
+  tells_nothing(trial, :alarm)
+}
+
+inline fn tells_nothing(trial: Trial, event: Event) -> ProofOnly<Bool> {
+  real = outcome(trial, trial.contest.game, event)
+  imagined = outcome(trial, trial.other_game, event)
+  is_round_open = real.contest.game.board.phase == trial.contest.game.board.phase
+  proof_only(
+    if is_round_open and only_secrets_differ(trial, event) {
+      look_alike(real, imagined, trial.reader, event)
+    }
+  )
+}
+
+inline fn outcome(trial: Trial, played: Game, event: Event) -> Outcome {
+  var contest = Contest { ..trial.contest, game: played }
+  var mail = copy trial.mail
+  var tx = copy trial.tx
+  match event {
+    :moves(client, move) => contest.play(
+      edit mail,
+      edit tx,
+      client,
+      move,
+      trial.now,
+    ) catch refusal {
+      return Outcome { contest, mail, refusal }
+    }
+    :leaves(client) => contest.disconnect(edit mail, edit tx, client)
+    :rejoins(client, key) => _ = contest.rejoin(edit mail, edit tx, client, key, trial.now)
+    :alarm => contest.ring_alarm(edit mail, edit tx, trial.now)
+  }
+
+  Outcome { contest, mail, refusal: none }
+}
+
+// The games have the same board, and the same orders for the reader's own seat. That includes a
+// seat whose key the reader is giving now.
+spec fn only_secrets_differ(trial: Trial, event: Event) -> Bool {
+  identical(trial.other_game.board, trial.contest.game.board)
+    and every person in trial.contest.people {
+      is_readers = person.client == trial.reader or event == :rejoins(trial.reader, person.key)
+      if is_readers {
+        game.has_same_orders(trial.other_game, trial.contest.game, person.seat)
+      }
+    }
+}
+
+spec fn look_alike(a: Outcome, b: Outcome, reader: ClientId, event: Event) -> Bool {
+  is_readers_move = event is :moves(client, _) and client == reader
+  is_told_the_same = a.mail.outbox_of(reader) == b.mail.outbox_of(reader)
+    and (not is_readers_move or a.refusal == b.refusal)
+
+  // No secret is put where a later event could show it.
+  keeps_the_same = identical(a.contest.game.board, b.contest.game.board)
+    and identical(a.contest, Contest { ..b.contest, game: a.contest.game })
+
+  is_told_the_same and keeps_the_same
+}
