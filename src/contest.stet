@@ -32,14 +32,31 @@ data Person { seat: Seat, key: Text, client: ClientId?, attention: Attention = :
 pub type Contest { game: Game, people: List<Person>, countdown: Countdown = :stopped }
 
 pub fn Contest.new(guests: [Guest], seed: Int) -> Contest {
+  // Each person sits where they joined.
+  claim every person in result.people {
+    person.seat < guests.size and person.client == guests[person.seat].client
+  }
+
+  // Nobody can guess a key, since each is a draw of its own from the system's random bytes.
+  claim before Random.bytes(size) { size >= 16 }
+  claim are_drawn(result.people, Random.bytes.calls)
+
   var people = List<Person>()
   for seat, guest in guests {
+    invariant are_drawn(people, Random.bytes.calls)
+
     if guest.client is some(client) {
       people.push(Person { seat, key: codec.hex(Random.bytes(16)), client })
     }
   }
 
   Contest { game: Game(guests.map(guest => guest.name), seed), people }
+}
+
+spec fn are_drawn(people: [Person], draws: [CallOf<Random.bytes>]) -> Bool {
+  people.size == draws.size and every at in 0..people.size {
+    draws[at].result is some(bytes) and people[at].key == codec.hex(bytes)
+  }
 }
 
 pub fn Contest.clients(self) -> List<ClientId> { @people.filter_map(person => person.client) }
@@ -70,6 +87,33 @@ pub fn Contest.play(
   move: Move,
   now: MonotonicTime,
 ) fails Refusal {
+  // An order is given for the sender's own seat and as they typed it, unless it's a robot's.
+  claim before Game.bid(_, bidder, plot, dollars) {
+    if move is :done {
+      is_robots(old @people, bidder)
+    } else {
+      sits_at(old @people, client, bidder) and move == :bid(plot, dollars)
+    }
+  }
+
+  claim before Game.raise(_, builder, mile, feet) {
+    if move is :done {
+      is_robots(old @people, builder)
+    } else {
+      sits_at(old @people, client, builder) and move == :raise(mile, feet)
+    }
+  }
+
+  // A move that isn't refused has been made.
+  claim if succeeds and move is :done { Contest.finish_turn(_, _, _, client, now) returned _ }
+  claim if succeeds and move is :bid(_, _) { Game.bid returned _ }
+  claim if succeeds and move is :raise(_, _) { Game.raise returned _ }
+
+  // A survey counts the asker's own raises.
+  claim before survey.report(_, asker, planned, _, _) {
+    sits_at(old @people, client, asker) and planned == (old @game).plan_of(asker)
+  }
+
   // Nobody else is sent anything, not even a sign that an order was given.
   claim if move is not :done {
     every other: ClientId {
@@ -100,6 +144,14 @@ pub fn Contest.play(
   }
 }
 
+spec fn sits_at(people: [Person], client: ClientId, seat: Seat) -> Bool {
+  any person in people { person.client == client and person.seat == seat }
+}
+
+spec fn is_robots(people: [Person], seat: Seat) -> Bool {
+  every person in people { person.seat != seat }
+}
+
 fn Contest.orders(self, seat: Seat) -> Text {
   report.orders(@game.bids_of(seat), @game.plan_of(seat))
 }
@@ -115,6 +167,37 @@ fn Contest.finish_turn(
   client: ClientId,
   now: MonotonicTime,
 ) fails Refusal {
+  // A `done` is refused only if it's a repeat, or the clock has just closed a round.
+  claim if fails {
+    is_late = old @countdown is :ran_out(closed) and now - closed < late_done_time
+    is_repeat = any each in old @people { each.client == client and each.attention is :done }
+    identical(self, old self) and (is_late or is_repeat)
+  }
+
+  // Nobody can end a rival's turn for them.
+  claim if has_closed(old self, self) {
+    every each in old @people { each.client == client or each.attention is not :thinking }
+  } else {
+    identical(@game, old @game)
+      and @people.size == (old @people).size
+      and every at, was in old @people {
+        @people[at] == was
+          or (was.client == client and @people[at] == Person { ..was, attention: :done })
+      }
+  }
+
+  claim if succeeds and not has_closed(old self, self) {
+    any each in @people { each.client == client and each.attention is :done }
+  }
+
+  // Whoever is done waits only for someone who's thinking, and against a clock that nobody resets.
+  claim if succeeds and not has_closed(old self, self) {
+    deadline = if old @countdown is :running(ends, _) { ends } else { now + turn_time }
+    @countdown is :running(due, _)
+      and due == deadline
+      and any each in @people { each.attention is :thinking }
+  }
+
   if @countdown is :ran_out(at) and now - at < late_done_time {
     fail because("that round has just closed, and this is a new one.")
   }
@@ -137,16 +220,37 @@ fn Contest.finish_turn(
   }
 }
 
+spec fn has_closed(before: Contest, after: Contest) -> Bool {
+  after.game.board.phase != before.game.board.phase
+}
+
 fn time_left(left: Duration) -> Text { "This round closes in {left.seconds()} seconds." }
 
 // Whether `ring_alarm` has something to do.
 pub fn Contest.is_alarm_due(self, now: MonotonicTime) -> Bool {
+  claim if @countdown is :running(deadline, _) and now >= deadline { result }
+
   :running(ends, has_warned) = @countdown else return false
   now >= if has_warned { ends } else { ends - warning_time }
 }
 
 // Warns that time is short, or closes the round with the orders that are in.
 pub fn Contest.ring_alarm(edit self, edit mail: Mail, edit tx: Tx, now: MonotonicTime) {
+  // The clock never closes a round early, or without a warning.
+  claim has_closed(old self, self)
+    == (old @countdown is :running(deadline, true) and now >= deadline)
+
+  // Until then it only warns, which doesn't move the deadline.
+  claim if not has_closed(old self, self) {
+    warned = if old @countdown is :running(deadline, _) and now >= deadline - warning_time {
+      Countdown.running(deadline, true)
+    } else {
+      old @countdown
+    }
+
+    identical(self, Contest { ..old self, countdown: warned })
+  }
+
   if not @is_alarm_due(now) { return }
   if @countdown is :running(ends, false) {
     @countdown = :running(ends, true)
@@ -159,7 +263,15 @@ pub fn Contest.ring_alarm(edit self, edit mail: Mail, edit tx: Tx, now: Monotoni
 }
 
 fn Contest.close_round(edit self, edit mail: Mail, edit tx: Tx) {
-  claim @game.board.phase != (old @game).board.phase
+  // The next round starts with no clock, and waits for everyone who's connected.
+  claim has_closed(old self, self) and @countdown is :stopped
+  claim @people.size == (old @people).size and every at, was in old @people {
+    @people[at] == Person { ..was, attention: if was.client is none { :away } else { :thinking } }
+  }
+
+  // No robot plays for a person, even one who has left.
+  claim before Game.bid(_, bidder, _, _) { is_robots(old @people, bidder) }
+  claim before Game.raise(_, builder, _, _) { is_robots(old @people, builder) }
 
   // No robot peeks at anyone's orders, and no report can show a losing bid.
   claim never uses Game.bids_of
@@ -203,6 +315,12 @@ fn Contest.play_robot(edit self, seat: Seat) {
 }
 
 pub fn Contest.disconnect(edit self, edit mail: Mail, edit tx: Tx, client: ClientId) {
+  // Someone who leaves keeps their diners and their orders, and the clock runs on.
+  claim identical(self, Contest { ..old self, people: @people })
+  claim @people.size == (old @people).size and every at, was in old @people {
+    @people[at] == was or (was.client == client and @people[at] == Person { ..was, client: none })
+  }
+
   edit person = @people[@position_of(client)]
   person.client = none
   news = "{@game.board.names[person.seat]} has left."
@@ -218,6 +336,18 @@ pub fn Contest.rejoin(
   key: Str,
   now: MonotonicTime,
 ) -> ClientId? {
+  // Only a seat with this very key changes hands. Its orders stay, and the clock runs on.
+  claim identical(self, Contest { ..old self, people: @people })
+  claim any person in @people { person.key == key and person.client == client }
+  claim @people.size == (old @people).size and every at, was in old @people {
+    current = @people[at]
+    current == was
+      or (was.key == key
+        and current.key == key
+        and current.seat == was.seat
+        and result == was.client)
+  }
+
   others = @clients()
   edit person = @people.first_where(each => each.key == key) else panic("the key is for this game")
   previous = replace(edit person.client, client)

@@ -13,6 +13,10 @@ import ./talk
 claim never uses Game.bids_of except [Contest.play, Contest.rejoin]
 claim never uses Game.plan_of except [Contest.play, Contest.rejoin]
 
+// An order comes only from a player's move, or from a robot as a round closes.
+claim never uses Game.bid except [Contest.play, Contest.close_round]
+claim never uses Game.raise except [Contest.play, Contest.close_round]
+
 data Options is cli.Cli {
   listen: net.Address,  // where players connect
   seed: Int?,           // gives every game the same hills, plots and travelers

@@ -236,6 +236,51 @@ test "a key brings back a seat and its orders, and only its owner is told it" wi
   })
 }
 
+test "each of four players is told one key, which opens their own seat, and part of it opens none"
+    with scenarios {
+  with_server(() => {
+    joins = List.filled_by(4, i => send("p{i}", "join p{i}\n"))
+    openings = List.filled_by(4, i => joins[i] + receive("p{i}"))
+    for seat, mascot in ["lobster", "pumpkin", "boot", "teapot"] {
+      key = rejoin_line(openings[seat]).trim_prefix("rejoin ").trim()
+      expect key.size == 32
+      expect openings.count(opening => opening.contains(key)) == 1
+      for guess in [key[..31], key[1..]] {
+        expect send("eve-{guess}", "rejoin {guess}\n").ends_with("has that key. Goodbye.\n")
+      }
+
+      expect send("new-{seat}", "rejoin {key}\n").contains("You build the {mascot}.")
+    }
+  })
+}
+
+test "rejoining again and again doesn't hold up a round, or undo a done" with scenarios {
+  with_server(() => {
+    _ = send("ann", "join ann\n")
+    bobs_key = rejoin_line(send("bob", "join bob\nstart\n"))
+    anns_key = rejoin_line(send("ann", "done\n"))
+    expect send("ann-again", anns_key + "done\n")
+      .ends_with("already done. You can still change your orders.\n")
+    for attempt in 0..5 {
+      wait(22s)
+      expect send("bob-{attempt}", bobs_key + "bid 45 7\n").ends_with("$7 for mile 45.\n")
+    }
+
+    wait(12s)
+    expect receive("ann-again").contains("Time's up.\n")
+  })
+}
+
+test "someone who comes back during a round is waited for again" with scenarios {
+  with_server(() => {
+    _ = send("ann", "join ann\n")
+    key = rejoin_line(send("bob", "join bob\nstart\ndone\nquit\n"))
+    expect send("ann", "done\n").contains("DAY 1 OF 5: BUILDING")
+    _ = send("bob-again", key)
+    expect send("ann", "done\n").starts_with("bob is back.\nann is done. Waiting for bob.\n")
+  })
+}
+
 test "a deserted game waits for its player, and its key ends with it" with scenarios {
   with_server(() => {
     key = rejoin_line(send("ann", "join ann\nrobot\nstart\ndone\nquit\n"))

@@ -18,7 +18,7 @@ pub data Trial {
 
 data Outcome { contest: Contest, mail: Mail, refusal: Refusal? }
 
-// Bids and raises have their own proofs, since one for all moves is slow.
+// Some moves have proofs of their own, since one for all of them is slow.
 pub fn a_bid_tells_nothing(
   trial: Trial,
   client: ClientId,
@@ -41,11 +41,17 @@ pub fn a_raise_tells_nothing(
   tells_nothing(trial, :moves(client, :raise(mile, feet)))
 }
 
+pub fn done_tells_nothing(trial: Trial, client: ClientId) -> ProofOnly<Bool> fails nothing {
+  claim result
+
+  tells_nothing(trial, :moves(client, :done))
+}
+
 pub fn other_moves_tell_nothing(trial: Trial, client: ClientId, move: Move) -> ProofOnly<Bool>
     fails nothing {
   claim result
 
-  if move is :bid(_, _) | :raise(_, _) { return proof_only(true) }
+  if move is :bid(_, _) | :raise(_, _) | :done { return proof_only(true) }
   tells_nothing(trial, :moves(client, move))
 }
 
