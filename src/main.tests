@@ -135,6 +135,75 @@ test "a rival sees exactly the same, whatever secret orders I give" with scenari
   })
 }
 
+// Seats four owners, on the connections "ROOM0" to "ROOM3", and returns the lines that rejoin them.
+fn start_four(room: Str) -> List<Text> {
+  joins = List.filled_by(4, seat => send("{room}{seat}", "join p{seat} {room}\n"))
+  List.filled_by(4, seat => rejoin_line(joins[seat] + receive("{room}{seat}")))
+}
+
+// Sends the same text from one seat of two games, which have to answer alike.
+fn send_in_both(seat: Int, text: Str) -> Text {
+  reply = send("busy{seat}", text)
+  expect reply == send("idle{seat}", text)
+  reply
+}
+
+// With this seed, these four are in the first auction for four owners.
+const first_plots = [15, 20, 45, 50]
+
+test "no rival sees my losing bids, or my plan as I leave and come back, whichever seat is mine"
+    with scenarios {
+  me = each(0..4)
+  rivals = [0, 1, 2, 3].filter(seat => seat != me)
+  with_server(() => {
+    keys = [start_four("busy"), start_four("idle")]
+    for plot in first_plots { _ = send("busy{me}", "bid {plot} 7\n") }
+    _ = send("idle{me}", "bid {first_plots[me]} 9\ndone\n")
+    _ = send("busy{me}", "bid {first_plots[me]} 9\ndone\n")
+    for seat in rivals {
+      _ = send_in_both(seat, "look\nbid {first_plots[seat]} 8\ndone\n")
+    }
+
+    mine = first_plots[me]
+    expect send("busy{me}", "raise {mine} 140\n").ends_with("up to 150 ft for $290.\n")
+    for room in ["busy", "idle"] { close("{room}{me}") }
+    for seat in rivals {
+      surveys = first_plots.map(plot => "survey {plot} 20\n").join("")
+      seen = send_in_both(seat, "look\n{surveys}raise {mine} 1\nraise {first_plots[seat]} 5\n")
+      expect seen.contains("p{me} has left.") and seen.count("would sell") == 4
+    }
+
+    expect send("busy{me}", keys[0][me]).contains("up to 150 ft for $290.")
+    _ = send("idle{me}", keys[1][me])
+    for seat in rivals {
+      expect send_in_both(seat, "done\n").starts_with("p{me} is back.")
+    }
+  })
+}
+
+test "a survey counts the asker's own raises, whichever seat is theirs" with scenarios {
+  me = each(0..4)
+  with_server(() => {
+    _ = start_four("p")
+    for seat in 0..4 { _ = send("p{seat}", "bid {first_plots[seat]} 1\ndone\n") }
+    _ = receive("p{me}")
+    question = "survey {first_plots[(me + 1) % 4]}\n"
+    before = send("p{me}", question)
+    _ = send("p{me}", "raise {first_plots[me]} 140\n")
+    after = send("p{me}", question)
+    expect after != before
+
+    // The forecast of who captures each mile is what the next day's board shows.
+    for seat in 0..4 {
+      if seat != me { _ = send("p{seat}", "done\n") }
+    }
+
+    next_day = send("p{me}", "done\n")
+    strips = after.lines().filter(line => line.starts_with("east >") or line.starts_with("west <"))
+    expect strips.size == 2 and next_day.contains(strips.join("\n"))
+  })
+}
+
 test "when two tie and finish at once, the plot is sold once and the round closes once"
     with scenarios {
   with_server(() => {
