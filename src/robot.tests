@@ -36,3 +36,28 @@ test "the game accepts every order that robots give, and they all open a diner" 
     expect game.board.road.spots.any(spot => spot.roadside is :statue(its) and its.owner == seat)
   }
 }
+
+// A refused order would stop the round from ever closing.
+test "on any hills, and however little cash is left, a robot's orders are accepted" (
+  seed: Int,
+  first_bid: u8,
+) {
+  var game = Game(List.filled(each(2..=4), Text("robot")), seed)
+  game.bid(0, game.board.plots[0], 300 - Int(first_bid))
+  _ = game.close_bidding()
+  for day in 1..=last_day {
+    for seat in game.board.seats() {
+      for raise in raises(game.board, seat) { game.raise(seat, raise.mile, raise.to - raise.from) }
+    }
+
+    _ = game.close_building()
+    if day == last_day { break }
+    for seat in game.board.seats() {
+      for bid in bids(game.board, seat) { game.bid(seat, bid.plot, bid.dollars) }
+    }
+
+    _ = game.close_bidding()
+  }
+
+  expect game.board.phase is :over
+}
