@@ -2,6 +2,7 @@
 import ./refusal { Refusal, because }
 import ./road { Mile, miles }
 import ./room { Name, max_name_size }
+import ./seat_key { SeatKey }
 
 const default_room: Name = "main"
 
@@ -9,7 +10,7 @@ pub type Command =
   | help
   | quit
   | join(name: Name, room: Name)
-  | rejoin(key: Text)
+  | rejoin(SeatKey)
   | robot
   | start
   | move(Move)
@@ -29,7 +30,7 @@ pub fn parse(line: [u8]) -> Command fails Refusal {
     ["join", name] => :join(parse_name(name), default_room)
     ["join", name, room_name] => :join(parse_name(name), parse_name(room_name))
     ["join", ..] => fail because("it goes: join NAME, or join NAME ROOM")
-    ["rejoin", key] => :rejoin(key)
+    ["rejoin", key] => :rejoin(SeatKey(key))
     ["rejoin", ..] => fail because("it goes: rejoin KEY")
     ["robot"] => :robot
     ["start"] => :start

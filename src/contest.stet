@@ -12,6 +12,7 @@ import ./report
 import ./road { Mile, Seat }
 import ./robot
 import ./room { Guest }
+import ./seat_key { SeatKey }
 import ./survey
 
 // A round has no clock until someone is done. Then the others have this long.
@@ -27,7 +28,7 @@ type Countdown = stopped | running(ends: MonotonicTime, has_warned: Bool) | ran_
 type Attention = thinking | done | away
 
 // `client` is none while the person has no connection. Whoever has `key` can take over the seat.
-data Person { seat: Seat, key: Text, client: ClientId?, attention: Attention = :thinking }
+data Person { seat: Seat, key: SeatKey, client: ClientId?, attention: Attention = :thinking }
 
 pub type Contest { game: Game, people: List<Person>, countdown: Countdown = :stopped }
 
@@ -46,7 +47,7 @@ pub fn Contest.new(guests: [Guest], seed: Int) -> Contest {
     invariant are_drawn(people, Random.bytes.calls)
 
     if guest.client is some(client) {
-      people.push(Person { seat, key: codec.hex(Random.bytes(16)), client })
+      people.push(Person { seat, key: SeatKey(codec.hex(Random.bytes(16))), client })
     }
   }
 
@@ -55,13 +56,13 @@ pub fn Contest.new(guests: [Guest], seed: Int) -> Contest {
 
 spec fn are_drawn(people: [Person], draws: [CallOf<Random.bytes>]) -> Bool {
   people.size == draws.size and every at in 0..people.size {
-    draws[at].result is some(bytes) and people[at].key == codec.hex(bytes)
+    draws[at].result is some(bytes) and people[at].key == SeatKey(codec.hex(bytes))
   }
 }
 
 pub fn Contest.clients(self) -> List<ClientId> { @people.filter_map(person => person.client) }
 
-pub fn Contest.keys(self) -> List<Text> { @people.map(person => person.key) }
+pub fn Contest.keys(self) -> List<SeatKey> { @people.map(person => person.key) }
 
 pub fn Contest.is_over(self) -> Bool { @game.board.phase is :over }
 
@@ -73,7 +74,7 @@ pub fn Contest.announce_start(self, edit mail: Mail, edit tx: Tx) {
   for person in @people {
     client = person.client else continue
     mail.send(edit tx, client, "The game begins. You build the {picture.mascot(person.seat).name}.")
-    mail.send(edit tx, client, "If you get cut off, come back with: rejoin {person.key}")
+    mail.send(edit tx, client, "If you get cut off, come back with: rejoin {person.key.expose()}")
   }
 
   mail.send_to_all(edit tx, @clients(), report.overview(@game.board))
@@ -333,7 +334,7 @@ pub fn Contest.rejoin(
   edit mail: Mail,
   edit tx: Tx,
   client: ClientId,
-  key: Str,
+  key: SeatKey,
   now: MonotonicTime,
 ) -> ClientId? {
   // Only a seat with this very key changes hands. Its orders stay, and the clock runs on.

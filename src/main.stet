@@ -6,6 +6,7 @@ import tasks
 import server/listener
 import ./contest { Contest }
 import ./game { Game }
+import ./seat_key { SeatKey }
 import ./state { Shared }
 import ./talk
 
@@ -16,6 +17,9 @@ claim never uses Game.plan_of except [Contest.play, Contest.rejoin]
 // An order comes only from a player's move, or from a robot as a round closes.
 claim never uses Game.bid except [Contest.play, Contest.close_round]
 claim never uses Game.raise except [Contest.play, Contest.close_round]
+
+// A key is spelled out only as its game begins.
+claim never uses SeatKey.expose except [Contest.announce_start]
 
 data Options is cli.Cli {
   listen: net.Address,  // where players connect

@@ -4,7 +4,7 @@ part of contest
 
 // All that can happen to a contest once it has started. Add a case and a proof for each new method
 // that the server calls with its Mail.
-type Event = moves(ClientId, Move) | leaves(ClientId) | rejoins(ClientId, key: Text) | alarm
+type Event = moves(ClientId, Move) | leaves(ClientId) | rejoins(ClientId, key: SeatKey) | alarm
 
 // One run has the contest's own game, and the other has `other_game` in its place.
 pub data Trial {
@@ -61,7 +61,7 @@ pub fn leaving_tells_nothing(trial: Trial, client: ClientId) -> ProofOnly<Bool> 
   tells_nothing(trial, :leaves(client))
 }
 
-pub fn rejoining_tells_nothing(trial: Trial, client: ClientId, key: Text) -> ProofOnly<Bool>
+pub fn rejoining_tells_nothing(trial: Trial, client: ClientId, key: SeatKey) -> ProofOnly<Bool>
     fails nothing {
   claim result
 

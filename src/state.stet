@@ -9,6 +9,7 @@ import ./help
 import ./mail { ClientId, Mail }
 import ./refusal { Refusal, because }
 import ./room { Name, Room }
+import ./seat_key { SeatKey }
 
 // Games that everyone has left are kept for them to rejoin. Past this many, the oldest is dropped.
 const max_deserted = 1000
@@ -25,7 +26,7 @@ pub type State {
   places: Table<ClientId, Place> = Table(),
   rooms: Table<Name, Room> = Table(),
   contests: Table<ContestId, Contest> = Table(),
-  keys: Table<Text, ContestId> = Table(),
+  keys: Table<SeatKey, ContestId> = Table(),
   deserted: KeyQueue<ContestId> = KeyQueue(),
   contests_started: Int = 0,
   fixed_seed: Int?,
@@ -97,7 +98,7 @@ pub fn State.run(edit self, edit tx: Tx, client: ClientId, command: Command) fai
   }
 }
 
-fn State.rejoin(edit self, edit tx: Tx, client: ClientId, key: Str) fails Refusal {
+fn State.rejoin(edit self, edit tx: Tx, client: ClientId, key: SeatKey) fails Refusal {
   @refuse_if_placed(client)
   id = @keys.get(key)
     else return @mail.send_last(edit tx, client, "No game in progress has that key. Goodbye.")

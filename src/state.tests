@@ -35,7 +35,9 @@ fn State.act(edit self, edit clients: List<ClientId>, who: OneOfThree, action: A
     :join(in_main) => @run_line(client, "join p{who} {if in_main { "main" } else { "side" }}")
     :rejoin(pick) => {
       keys = @keys.keys()
-      if not keys.is_empty() { @run_line(client, "rejoin {keys[pick % keys.size]}") }
+      if not keys.is_empty() {
+        @run_line(client, "rejoin {keys[pick % keys.size].expose()}")
+      }
     }
     :robot => @run_line(client, "robot")
     :start => @run_line(client, "start")
@@ -97,7 +99,7 @@ test "whatever three visitors do, a key is told once, and news stays in its room
       if other != who and not is_beside and action is not :stall { expect text == "" }
     }
 
-    for key in state.keys.keys() { expect all_mail.count(key) == 1 }
+    for key in state.keys.keys() { expect all_mail.count(key.expose()) == 1 }
 
     // The server ends a connection once it has sent its last message.
     for other in hung_up {
