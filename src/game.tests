@@ -103,3 +103,19 @@ test "a game in which nobody buys anything ends after five days, in a tie" {
   expect game.board.phase is :over
   expect game.board.leaders() == game.board.seats()
 }
+
+test "each day has new travelers, and no plot is offered twice" (seed: Int) {
+  owners = each(2..=4)
+  var game = Game(List.filled(owners, Text("ann")), seed), offered = List<Mile>()
+  for day in 1..=5 {
+    later_count = if owners == 4 { 2 } else { 1 }
+    expect game.board.plots.size == if day == 1 { owners + 1 } else { later_count }
+    expect game.board.plots.all(plot => game.board.is_for_sale(plot))
+    offered.extend(game.board.plots)
+    _ = game.close_bidding()
+    driven = game.close_building().travelers
+    if day < 5 { expect game.board.travelers != driven }
+  }
+
+  expect Set.of(offered).size == offered.size
+}

@@ -84,6 +84,14 @@ test "of five who join at once, four get a game and one waits for the next" with
   })
 }
 
+test "without a seed, each game has hills of its own" with scenarios {
+  scenarios.run(main, settings: ["--listen", "127.0.0.1:8090"], () => {
+    for player in ["first", "second"] { _ = send(player, "join ann\nrobot\nstart\n") }
+    boards = ["first", "second"].map(player => send(player, "look\n"))
+    expect boards.all(board => board.contains("DAY 1 OF 5")) and boards[0] != boards[1]
+  })
+}
+
 // With this seed, the first auction is for miles 15, 20 and 45.
 fn start_duel(first: Str, second: Str) {
   _ = send(first, "join ann {first}\n")
