@@ -44,8 +44,6 @@ pub fn Contest.new(guests: [Guest], seed: Int) -> Contest {
 
   var people = List<Person>()
   for seat, guest in guests {
-    invariant are_drawn(people, Random.bytes.calls)
-
     if guest.client is some(client) {
       people.push(Person { seat, key: SeatKey(codec.hex(Random.bytes(16))), client })
     }

@@ -57,8 +57,6 @@ pub fn Game.bid(edit self, seat: Seat, plot: Mile, dollars: Size) fails Refusal 
   // So what it does to the bidder's own bids depends on nobody else's, and it touches no rival's.
   claim if succeeds {
     made_by(@bids, seat) == with_bid(made_by(old @bids, seat), Bid { seat, plot, dollars })
-  } by {
-    bids_are_separate(old @bids, Bid { seat, plot, dollars }, seat)
   }
 
   claim every other in 0..max_owners {

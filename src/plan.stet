@@ -23,16 +23,8 @@ pub spec fn bill_for(raises: [Raise]) -> Int {
   raises.sum(raise => cost_of_feet(raise.from, raise.to))
 }
 
-proof fn feet_add_up(from: Height, to: Height) {
-  require from <= to
-
-  claim cost_of_feet(from, to) == price_from_the_ground(to) - price_from_the_ground(from)
-
-  if from < to { feet_add_up(from, to - 1) }
-}
-
 pub fn Raise.price(self) -> Int {
-  claim result == cost_of_feet(@from, @to) by { feet_add_up(@from, @to) }
+  claim result == cost_of_feet(@from, @to)
   claim @to - @from <= result <= 3 * (@to - @from)
 
   price_from_the_ground(@to) - price_from_the_ground(@from)
