@@ -33,7 +33,11 @@ data Person { seat: Seat, key: SeatKey, client: ClientId?, attention: Attention 
 pub type Contest { game: Game, people: List<Person>, countdown: Countdown = :stopped }
 
 pub fn Contest.new(guests: [Guest], seed: Int) -> Contest {
-  // Each person sits where they joined.
+  // Each person sits where they joined, and only a robot's seat is left to a robot.
+  claim every at, guest in guests {
+    guest.client is none or any person in result.people { person.seat == at }
+  }
+
   claim every person in result.people {
     person.seat < guests.size and person.client == guests[person.seat].client
   }
@@ -103,7 +107,14 @@ pub fn Contest.play(
     }
   }
 
-  // A move that isn't refused has been made.
+  // Only the game's rules refuse a move, and one that isn't refused has been made.
+  claim if fails {
+    Game.bid failed _
+      or Game.raise failed _
+      or survey.report failed _
+      or Contest.finish_turn failed _
+  }
+
   claim if succeeds and move is :done { Contest.finish_turn(_, _, _, client, now) returned _ }
   claim if succeeds and move is :bid(_, _) { Game.bid returned _ }
   claim if succeeds and move is :raise(_, _) { Game.raise returned _ }
@@ -227,7 +238,7 @@ fn time_left(left: Duration) -> Text { "This round closes in {left.seconds()} se
 
 // Whether `ring_alarm` has something to do.
 pub fn Contest.is_alarm_due(self, now: MonotonicTime) -> Bool {
-  claim if @countdown is :running(deadline, _) and now >= deadline { result }
+  claim if @countdown is :running(deadline, _) { result or now < deadline } else { not result }
 
   :running(ends, has_warned) = @countdown else return false
   now >= if has_warned { ends } else { ends - warning_time }
@@ -318,6 +329,10 @@ pub fn Contest.disconnect(edit self, edit mail: Mail, edit tx: Tx, client: Clien
   claim identical(self, Contest { ..old self, people: @people })
   claim @people.size == (old @people).size and every at, was in old @people {
     @people[at] == was or (was.client == client and @people[at] == Person { ..was, client: none })
+  }
+
+  claim any at in 0..@people.size {
+    (old @people)[at].client == client and @people[at].client is none
   }
 
   edit person = @people[@position_of(client)]
