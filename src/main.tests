@@ -376,3 +376,30 @@ test "of several connections that use one key at once, just one keeps the seat" 
     expect receive("ann") == "You've rejoined from somewhere else. Goodbye.\n"
   })
 }
+
+// Rejoins from the connection "new", while "old" has lines that are still waiting to be run.
+fn rejoin_during_backlog(key: Str, line: Str) -> Text {
+  replies = tasks.map_index(2, i => {
+    if i == 0 { send("old", line.repeat(100)) } else { send("new", key) }
+  })
+
+  expect replies[0].ends_with("You've rejoined from somewhere else. Goodbye.\n")
+  replies[1]
+}
+
+test "a connection that's been replaced can't throw its player out again" with scenarios {
+  with_server(() => {
+    key = rejoin_line(send("old", "join ann\nrobot\nstart\n"))
+    expect rejoin_during_backlog(key, key).ends_with("Your secret orders: none.\n")
+    expect send("new", "bid 20 1\n") == "Your secret orders: $1 for mile 20.\n"
+  })
+}
+
+test "a connection that's been replaced can't take a seat in someone else's game" with scenarios {
+  with_server(() => {
+    _ = send("bob", "join bob side\nrobot\nrobot\n")
+    key = rejoin_line(send("old", "join ann\nrobot\nstart\n"))
+    _ = rejoin_during_backlog(key, "join ghost side\n")
+    expect receive("bob") == ""
+  })
+}
