@@ -74,6 +74,9 @@ pub fn State.disconnect(edit self, edit tx: Tx, client: ClientId) {
 }
 
 pub fn State.run(edit self, edit tx: Tx, client: ClientId, command: Command) fails Refusal {
+  // Once a connection has been told goodbye, for any reason, nothing that it sent has any effect.
+  claim if (old @mail).outbox_of(client)?.is_last == true { identical(self, old self) }
+
   match command {
     :help => @mail.send(edit tx, client, help.rules)
     :quit => @mail.send_last(edit tx, client, "Drive safely.")
