@@ -27,6 +27,6 @@
 - Names of players and rooms are 1 to 12 ASCII letters or digits. All input is read in lower case.
 - For three seconds after the clock closes a round, `done` is refused, since it was probably meant for that round.
 - Someone who leaves keeps their diners and their orders. Rounds that open while they're gone don't wait for them.
-- Rejoining hangs up the seat's old connection. A wrong key hangs up the new one, and a key stops working when its game ends.
+- Rejoining hangs up the seat's old connection, and drops any lines of its that are waiting. A wrong key hangs up the new one, and a key stops working when its game ends.
 - The 1,000 games that were most recently deserted by all their players are kept for rejoining.
 - A mistyped command is only refused, since people type by hand. A connection is closed for a line over 256 bytes, 30 minutes without input, or falling more than 64 KB behind.

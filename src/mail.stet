@@ -60,6 +60,8 @@ fn Mail.add(edit self, edit tx: Tx, client: ClientId, message: Str, is_last: Boo
   tx.wake_all(bell(client))
 }
 
+pub fn Mail.is_hung_up(self, client: ClientId) -> Bool { @outboxes.at(client).is_last }
+
 pub fn Mail.is_waiting_for(self, client: ClientId) -> Bool {
   not @outboxes.at(client).text.is_empty()
 }

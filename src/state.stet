@@ -77,6 +77,8 @@ pub fn State.run(edit self, edit tx: Tx, client: ClientId, command: Command) fai
   // Once a connection has been told goodbye, for any reason, nothing that it sent has any effect.
   claim if (old @mail).outbox_of(client)?.is_last == true { identical(self, old self) }
 
+  // Another player's command can hang this client up while one of its lines is waiting.
+  if @mail.is_hung_up(client) { return }
   match command {
     :help => @mail.send(edit tx, client, help.rules)
     :quit => @mail.send_last(edit tx, client, "Drive safely.")
