@@ -4,6 +4,7 @@ import os
 import re
 import socket
 import subprocess
+import time
 from concurrent.futures import ThreadPoolExecutor
 
 PORT = int(os.environ["PORT"])
@@ -76,13 +77,42 @@ def a_flood_that_never_reads_delays_nobody():
     play_to_the_end(other, 7)
 
 
-command = [os.environ["PROGRAM"], "--listen", f"127.0.0.1:{PORT}"]
-server = subprocess.Popen(command, stdout=subprocess.PIPE, text=True)
-try:
-    assert server.stdout.readline().startswith("listening on")
-    many_games_at_once()
-    a_flood_that_never_reads_delays_nobody()
-    server.terminate()
-    assert server.wait(10) == 0
-finally:
-    server.kill()
+def a_busy_server_still_lets_players_in():
+    """Queues up many minutes' worth of surveys, and has visitors arrive while those run."""
+    flooders = [Player("flooder") for _ in range(500)]
+    plots = []
+    for room, flooder in enumerate(flooders):
+        flooder.say(f"join flooder flood{room}\nrobot\nstart")
+        plots.append(re.search(r"For sale.*?mile (\d+)", flooder.read_until("For sale"))[1])
+    for flooder, plot in zip(flooders, plots):
+        flooder.say(f"survey {plot}\n" * 3000)
+
+    # They all stay connected, so that none gets in just because another has left.
+    visitors = []
+    for room in range(30):
+        time.sleep(0.1)
+        arrived = time.monotonic()
+        visitors.append(Player("ann"))
+        visitors[-1].say(f"join ann late{room}")
+        visitors[-1].read_until("Waiting:")
+        waited = time.monotonic() - arrived
+        assert waited < 10, f"visitor {room} heard nothing for {waited:.0f} s"
+
+
+def on_a_new_server(*checks):
+    command = [os.environ["PROGRAM"], "--listen", f"127.0.0.1:{PORT}"]
+    server = subprocess.Popen(command, stdout=subprocess.PIPE, text=True)
+    try:
+        assert server.stdout.readline().startswith("listening on")
+        for check in checks:
+            check()
+        server.terminate()
+        assert server.wait(10) == 0
+    finally:
+        server.kill()
+
+
+on_a_new_server(many_games_at_once, a_flood_that_never_reads_delays_nobody)
+
+# What the listener does under load depends on the connections that it has had before.
+on_a_new_server(a_busy_server_still_lets_players_in)
