@@ -15,6 +15,9 @@ pub const options: listener.Options = listener.Options {
   files_per_connection: 0,
   memory_per_connection: 128 << 10,  // a full outbox, and a game
   limits: tasks.Limits { cpu: :per_slice(10s), memory: 4 << 20 },
+
+  // A busy connection can last for hours, so a new one mustn't wait in line behind it.
+  queues_new_callers: false,
 }
 
 // However a connection ends, its Visit is dropped.
