@@ -283,9 +283,10 @@ fn Contest.close_round(edit self, edit mail: Mail, edit tx: Tx) {
   claim before Game.bid(_, bidder, _, _) { is_robots(old @people, bidder) }
   claim before Game.raise(_, builder, _, _) { is_robots(old @people, builder) }
 
-  // No robot peeks at anyone's orders, and no report can show a losing bid.
+  // Nothing here looks up anyone's orders, or closes a copy of the game to see how they'd turn out.
   claim never uses Game.bids_of
   claim never uses Game.plan_of
+  claim Game.close_bidding.calls.size + Game.close_building.calls.size == 1
 
   @countdown = :stopped
 

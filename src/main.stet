@@ -14,6 +14,10 @@ import ./talk
 claim never uses Game.bids_of except [Contest.play, Contest.rejoin]
 claim never uses Game.plan_of except [Contest.play, Contest.rejoin]
 
+// Closing a copy of a game would show its orders too.
+claim never uses Game.close_bidding except [Contest.close_round]
+claim never uses Game.close_building except [Contest.close_round]
+
 // An order comes only from a player's move, or from a robot as a round closes.
 claim never uses Game.bid except [Contest.play, Contest.close_round]
 claim never uses Game.raise except [Contest.play, Contest.close_round]
