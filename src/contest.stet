@@ -42,6 +42,9 @@ pub fn Contest.new(guests: [Guest], seed: Int) -> Contest {
     person.seat < guests.size and person.client == guests[person.seat].client
   }
 
+  // The first round waits for everyone, with no clock.
+  claim awaits_everyone(result) and result.countdown is :stopped
+
   // Nobody can guess a key, since each is a draw of its own from the system's random bytes.
   claim before Random.bytes(size) { size >= 16 }
   claim are_drawn(result.people, Random.bytes.calls)
@@ -184,9 +187,10 @@ fn Contest.finish_turn(
     identical(self, old self) and (is_late or is_repeat)
   }
 
-  // Nobody can end a rival's turn for them.
+  // Nobody can end a rival's turn for them, in this round or the next.
   claim if has_closed(old self, self) {
-    every each in old @people { each.client == client or each.attention is not :thinking }
+    awaits_everyone(self)
+      and every each in old @people { each.client == client or each.attention is not :thinking }
   } else {
     identical(@game, old @game)
       and @people.size == (old @people).size
@@ -234,6 +238,10 @@ spec fn has_closed(before: Contest, after: Contest) -> Bool {
   after.game.board.phase != before.game.board.phase
 }
 
+spec fn awaits_everyone(contest: Contest) -> Bool {
+  every person in contest.people { person.client is none or person.attention is :thinking }
+}
+
 fn time_left(left: Duration) -> Text { "This round closes in {left.seconds()} seconds." }
 
 // Whether `ring_alarm` has something to do.
@@ -249,6 +257,8 @@ pub fn Contest.ring_alarm(edit self, edit mail: Mail, edit tx: Tx, now: Monotoni
   // The clock never closes a round early, or without a warning.
   claim has_closed(old self, self)
     == (old @countdown is :running(deadline, true) and now >= deadline)
+
+  claim if has_closed(old self, self) { awaits_everyone(self) }
 
   // Until then it only warns, which doesn't move the deadline.
   claim if not has_closed(old self, self) {
@@ -361,6 +371,13 @@ pub fn Contest.rejoin(
         and current.key == key
         and current.seat == was.seat
         and result == was.client)
+  }
+
+  // Whoever comes back is waited for, unless they were already done.
+  claim every at, was in old @people {
+    if @people[at] != was {
+      @people[at].attention == if was.attention is :done { Attention.done } else { :thinking }
+    }
   }
 
   others = @clients()
