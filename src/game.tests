@@ -119,3 +119,19 @@ test "each day has new travelers, and no plot is offered twice" (seed: Int) {
 
   expect Set.of(offered).size == offered.size
 }
+
+test "each day, a bid is taken for the plots on offer and for no other mile" (seed: Int) {
+  var game = Game(["ann", "bob"], seed)
+  for _ in 0..5 {
+    for mile in 0..miles {
+      if game.board.plots.has(mile) {
+        game.bid(0, mile, 1)
+      } else {
+        expect game.bid(0, mile, 1) fails because("mile {mile} isn't for sale today.")
+      }
+    }
+
+    expect game.close_bidding().size == 1
+    _ = game.close_building()
+  }
+}

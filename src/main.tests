@@ -403,3 +403,28 @@ test "a connection that's been replaced can't take a seat in someone else's game
     expect receive("bob") == ""
   })
 }
+
+test "every game's clock runs, even when all its players have left" with scenarios {
+  with_server(() => {
+    start_duel("first", "quiet")
+    _ = send("ann", "join ann\n")
+    key = rejoin_line(send("bob", "join bob\nstart\n"))
+    start_duel("last", "silent")
+    for player in ["first", "bob", "last"] { _ = send(player, "done\n") }
+    for player in ["ann", "bob"] { close(player) }
+
+    wait(125s)
+    for player in ["first", "last"] { expect receive(player).contains("DAY 1 OF 5: BUILDING") }
+    expect send("bob", key).contains("DAY 1 OF 5: BUILDING")
+  })
+}
+
+test "a robot plays from the first seat, when whoever opened the room has left" with scenarios {
+  with_server(() => {
+    _ = send("ann", "join ann\nrobot\n")
+    _ = send("bob", "join bob\n")
+    _ = send("ann", "quit\n")
+    game = send("bob", "start\ndone\n")
+    expect game.contains("You build the pumpkin.") and game.contains("goes to robo-mabel for")
+  })
+}
