@@ -2,7 +2,9 @@
 
 ## Open questions
 - **How much of a statue has to show?** We take its tip. A sight line that only grazes something is blocked.
-- **"Raising a statue never shrinks the road it can be seen from"** is read as being about that one raise. Another statue or a billboard that goes up on the same day, even the same owner's, can still hide it.
+- **"Raising a statue never shrinks the road it can be seen from"** is read as being about that one raise. Another statue that's raised on the same day, even the same owner's, can still hide it, so an owner can pay for a raise and end the day seen from fewer miles. The alternative is that statues don't block the view, which the brief says they do.
+- **Should a round wait for someone who's been cut off?** Only the one that was open does. So if they were already done, their rivals can play out the whole game in a moment, and their key stops working. The alternative is a grace period, which would also delay everyone whose rival has left for good.
+- **Should one visitor be limited in how much they do?** Nobody is. Anyone can start and desert 1,000 games in under a second, which drops every other deserted game, or keep the server busy with surveys. The alternative is a quota for each address, which friends on one network would share.
 - **The brief gives no numbers and no ending.** The prices, the sizes and the length of a game are our own, and README.md gives them.
 
 ## Rules that must always hold
@@ -19,7 +21,7 @@
 - Each game has three billboards, 30 ft tall, which never move and advertise nobody's diner.
 - An owner's captured stretches are the miles where a traveler who gets hungry there ends up at their diner.
 - The first auction has one plot more than there are owners. Later ones have one plot, or two with four owners. An unsold plot isn't offered again.
-- Of equal bids, the earlier wins, and a changed bid counts as new. Robots bid last. Losing bids are never shown.
+- Of equal bids, the earlier wins, and a bid that's sent again counts as new, even for the same amount. Robots bid last. Losing bids are never shown.
 - Orders can be changed after `done`, until the round closes. `raise MILE 0` cancels a raise.
 - Owners who tie for the most cash share the win. Statues count for nothing at the end.
 - Mascots go by the order of joining: lobster, pumpkin, boot, teapot.
