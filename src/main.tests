@@ -428,3 +428,21 @@ test "a robot plays from the first seat, when whoever opened the room has left" 
     expect game.contains("You build the pumpkin.") and game.contains("goes to robo-mabel for")
   })
 }
+
+// Seats ann and bob, on connections with those names, and returns the line that rejoins bob.
+fn start_ann_and_bob() -> Text {
+  _ = send("ann", "join ann\n")
+  key = rejoin_line(send("bob", "join bob\nstart\n"))
+  _ = receive("ann")
+  key
+}
+
+test "a rival can't play out the game while I'm cut off" with scenarios {
+  with_server(() => {
+    key = start_ann_and_bob()
+    _ = send("bob", "bid 20 120\ndone\n")
+    close("bob")
+    _ = send("ann", "done\n".repeat(10))
+    expect send("bob", key).contains("DAY 1 OF 5: BUILDING")
+  })
+}
