@@ -110,3 +110,121 @@ test "whatever three visitors do, a key is told once, and news stays in its room
 }
 
 fn State.place_for(self, client: ClientId) -> Place? { @places.get(client) }
+
+// A plain model of who a round waits for and when it closes, with its times in seconds.
+type Model {
+  players: [Player; 3] = [Player {}; 3],
+  round: Int = 0,
+  now: Int = 0,
+  deadline: Int? = none,
+  timed_out_at: Int? = none,
+  news: List<Text> = [],  // what everyone who's connected has yet to be told
+}
+
+data Player { is_awaited: Bool = true, is_done: Bool = false, cut_off_at: Int? = none }
+
+fn Model.is_over(self) -> Bool { @round == 10 }
+
+fn Model.title(self) -> Text {
+  if @is_over() { return "=== GAME OVER ===" }
+  "=== DAY {@round / 2 + 1} OF 5: {if @round % 2 == 0 { "AUCTION" } else { "BUILDING" }} ==="
+}
+
+fn Model.next_round(edit self) {
+  @round += 1
+  @deadline = none
+  @news.push(@title())
+  for edit player in @players {
+    player.is_done = false
+    player.is_awaited = if player.cut_off_at is some(at) { @now < at + 120 } else { true }
+  }
+}
+
+fn Model.finish(edit self, who: OneOfThree) {
+  is_too_late = @timed_out_at == @now
+  if @players[who].is_done or is_too_late { return }
+  @players[who].is_done = true
+  @players[who].is_awaited = false
+  awaited = [0, 1, 2].filter(seat => @players[seat].is_awaited).map(seat => "p{seat}")
+  if awaited.is_empty() { return @next_round() }
+  @news.push("p{who} is done. Waiting for {awaited.join(", ")}.")
+  @deadline = @deadline else (@now + 120)
+}
+
+fn Model.rejoin(edit self, who: OneOfThree) {
+  is_done = @players[who].is_done
+  @players[who] = Player { is_awaited: not is_done, is_done }
+}
+
+fn Model.pass_ten_seconds(edit self) {
+  @now += 10
+  if @deadline == @now {
+    @timed_out_at = @now
+    @next_round()
+  }
+}
+
+type TensOfSeconds = Int where 1 <= it <= 13
+type Step = done | drop | rejoin | wait(TensOfSeconds)
+
+// Reads a client's mail, and returns the lines that say which round it is and who it waits for.
+fn State.round_news(edit self, client: ClientId) -> List<Text> {
+  text = @mail.collect(client).text
+  text.lines()
+    .filter(
+      line => line.starts_with("=== DAY") or line.contains("OVER") or line.contains("done. W")
+    )
+    .map(line => "{line}")
+}
+
+test "however three players come and go, each round waits for just those that it should" (
+  steps: [(OneOfThree, Step); 60],
+) {
+  var state = State { fixed_seed: 1 }, tx = Tx.for_test(), model = Model {}
+  var clients = List<ClientId?>()
+  for seat in 0..3 {
+    client = state.connect(edit tx)
+    state.run_line(client, "join p{seat}")
+    if seat == 2 { state.run_line(client, "start") }
+    clients.push(client)
+  }
+
+  id = ContestId(1)
+  keys = state.contests.at(id).keys()
+  model.news.push(model.title())
+  for (who, step) in steps {
+    for client in clients {
+      if client is some(reader) { expect state.round_news(reader) == model.news }
+    }
+
+    model.news.clear()
+    expect state.keys.is_empty() == model.is_over()
+    if model.is_over() { return }
+
+    match step {
+      :done => {
+        state.run_line(clients[who] else continue, "done")
+        model.finish(who)
+      }
+      :drop => {
+        state.disconnect(edit tx, clients[who].take() else continue)
+        model.players[who].cut_off_at = model.now
+      }
+      :rejoin => {
+        client = state.connect(edit tx)
+        state.run_line(client, "rejoin {keys[who].expose()}")
+        if replace(edit clients[who], client) is some(replaced) {
+          state.disconnect(edit tx, replaced)
+        }
+
+        model.rejoin(who)
+        expect state.round_news(client) == [model.title()]
+      }
+      :wait(tens) => for _ in 0..tens {
+        _ = tasks.sleep(10s)
+        state.ring_alarm(edit tx, id, Clock.monotonic())
+        model.pass_ten_seconds()
+      }
+    }
+  }
+}
