@@ -3,7 +3,6 @@
 ## Open questions
 - **How much of a statue has to show?** We take its tip. A sight line that only grazes something is blocked.
 - **"Raising a statue never shrinks the road it can be seen from"** is read as being about that one raise. Another statue that's raised on the same day, even the same owner's, can still hide it, so an owner can pay for a raise and end the day seen from fewer miles. The alternative is that statues don't block the view, which the brief says they do.
-- **Should a round wait for someone who's been cut off?** Only the one that was open does. So if they were already done, their rivals can play out the whole game in a moment, and their key stops working. The alternative is a grace period, which would also delay everyone whose rival has left for good.
 - **Should one visitor be limited in how much they do?** Nobody is. Anyone can start and desert 1,000 games in under a second, which drops every other deserted game, or keep the server busy with surveys. The alternative is a quota for each address, which friends on one network would share.
 - **The brief gives no numbers and no ending.** The prices, the sizes and the length of a game are our own, and README.md gives them.
 
@@ -15,6 +14,9 @@
 5. Nobody learns my bids or my building plans before the round closes.
 6. I pay only for what I asked for and got, and never more than I have.
 7. Nobody can play my seat, or hold up my game by going quiet.
+8. If I'm cut off, no rival's command closes a round that I haven't finished, if it was open then or opened within the next two minutes. Only its clock does.
+9. However anyone leaves and comes back, I never wait longer than the round's clock once I'm done.
+10. Leaving, either way, tells nobody anyone's bids or plans before the round closes.
 
 ## Other rules
 - A traveler's eye is 5 ft above the road, and they look once at each mile, starting where they get hungry. A statue at their own mile isn't ahead.
@@ -28,7 +30,9 @@
 - A room starts its game when a fourth player or robot joins, and is then free for others. Anyone in a room may add a robot or start.
 - Names of players and rooms are 1 to 12 ASCII letters or digits. All input is read in lower case.
 - For three seconds after the clock closes a round, `done` is refused, since it was probably meant for that round.
-- Someone who leaves keeps their diners and their orders. Rounds that open while they're gone don't wait for them.
+- Someone is cut off when their connection ends in any way but their own `quit`, even if the server closes it. A connection that a rejoin replaces is neither.
+- The two minutes count from the last time that they were cut off, and a round that opens exactly two minutes later doesn't wait for them.
+- Someone who leaves, either way, keeps their diners, their orders and their key. If they rejoin, the open round waits for them unless they had typed `done` in it.
 - Rejoining hangs up the seat's old connection, and drops any lines of its that are waiting. A wrong key hangs up the new one, and a key stops working when its game ends.
 - The 1,000 games that were most recently deserted by all their players are kept for rejoining.
 - A mistyped command is only refused, since people type by hand. A connection is closed for a line over 256 bytes, 30 minutes without input, or falling more than 64 KB behind.

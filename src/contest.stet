@@ -22,13 +22,31 @@ const warning_time = 20s
 // A `done` that arrives this soon after the clock ran out was meant for the round that closed.
 const late_done_time = 3s
 
+// A round that opens less than this long after someone was cut off still waits for them.
+const grace_time = 2m
+
 type Countdown = stopped | running(ends: MonotonicTime, has_warned: Bool) | ran_out(MonotonicTime)
 
-// A round doesn't wait for someone who's away, meaning that they were gone when it opened.
+// A round waits only for those who are thinking.
 type Attention = thinking | done | away
 
-// `client` is none while the person has no connection. Whoever has `key` can take over the seat.
-data Person { seat: Seat, key: SeatKey, client: ClientId?, attention: Attention = :thinking }
+type Presence = connected(ClientId) | cut_off(MonotonicTime) | quit
+
+// Whoever has `key` can take over the seat.
+data Person { seat: Seat, key: SeatKey, presence: Presence, attention: Attention = :thinking }
+
+fn Person.client(self) -> ClientId? {
+  if @presence is :connected(client) { client } else { none }
+}
+
+// Whether a round that opens now waits for this person.
+fn Person.is_expected(self, now: MonotonicTime) -> Bool {
+  match @presence {
+    :connected(_) => true
+    :cut_off(at) => now - at < grace_time
+    :quit => false
+  }
+}
 
 pub type Contest { game: Game, people: List<Person>, countdown: Countdown = :stopped }
 
@@ -39,11 +57,12 @@ pub fn Contest.new(guests: [Guest], seed: Int) -> Contest {
   }
 
   claim every person in result.people {
-    person.seat < guests.size and person.client == guests[person.seat].client
+    person.seat < guests.size and person.client() == guests[person.seat].client
   }
 
   // The first round waits for everyone, with no clock.
-  claim awaits_everyone(result) and result.countdown is :stopped
+  claim every person in result.people { person.attention is :thinking }
+  claim result.countdown is :stopped
 
   // Nobody can guess a key, since each is a draw of its own from the system's random bytes.
   claim before Random.bytes(size) { size >= 16 }
@@ -52,7 +71,8 @@ pub fn Contest.new(guests: [Guest], seed: Int) -> Contest {
   var people = List<Person>()
   for seat, guest in guests {
     if guest.client is some(client) {
-      people.push(Person { seat, key: SeatKey(codec.hex(Random.bytes(16))), client })
+      key = SeatKey(codec.hex(Random.bytes(16)))
+      people.push(Person { seat, key, presence: :connected(client) })
     }
   }
 
@@ -65,19 +85,20 @@ spec fn are_drawn(people: [Person], draws: [CallOf<Random.bytes>]) -> Bool {
   }
 }
 
-pub fn Contest.clients(self) -> List<ClientId> { @people.filter_map(person => person.client) }
+pub fn Contest.clients(self) -> List<ClientId> { @people.filter_map(person => person.client()) }
 
 pub fn Contest.keys(self) -> List<SeatKey> { @people.map(person => person.key) }
 
 pub fn Contest.is_over(self) -> Bool { @game.board.phase is :over }
 
 fn Contest.position_of(self, client: ClientId) -> Int {
-  @people.find_where(person => person.client == client) else panic("the client plays in this game")
+  @people.find_where(person => person.client() == client)
+    else panic("the client plays in this game")
 }
 
 pub fn Contest.announce_start(self, edit mail: Mail, edit tx: Tx) {
   for person in @people {
-    client = person.client else continue
+    client = person.client() else continue
     mail.send(edit tx, client, "The game begins. You build the {picture.mascot(person.seat).name}.")
     mail.send(edit tx, client, "If you get cut off, come back with: rejoin {person.key.expose()}")
   }
@@ -158,7 +179,7 @@ pub fn Contest.play(
 }
 
 spec fn sits_at(people: [Person], client: ClientId, seat: Seat) -> Bool {
-  any person in people { person.client == client and person.seat == seat }
+  any person in people { person.client() == client and person.seat == seat }
 }
 
 spec fn is_robots(people: [Person], seat: Seat) -> Bool {
@@ -183,25 +204,25 @@ fn Contest.finish_turn(
   // A `done` is refused only if it's a repeat, or the clock has just closed a round.
   claim if fails {
     is_late = old @countdown is :ran_out(closed) and now - closed < late_done_time
-    is_repeat = any each in old @people { each.client == client and each.attention is :done }
+    is_repeat = any each in old @people { each.client() == client and each.attention is :done }
     identical(self, old self) and (is_late or is_repeat)
   }
 
   // Nobody can end a rival's turn for them, in this round or the next.
   claim if has_closed(old self, self) {
-    awaits_everyone(self)
-      and every each in old @people { each.client == client or each.attention is not :thinking }
+    starts_afresh(old @people, @people, now)
+      and every each in old @people { each.client() == client or each.attention is not :thinking }
   } else {
     identical(@game, old @game)
       and @people.size == (old @people).size
       and every at, was in old @people {
         @people[at] == was
-          or (was.client == client and @people[at] == Person { ..was, attention: :done })
+          or (was.client() == client and @people[at] == Person { ..was, attention: :done })
       }
   }
 
   claim if succeeds and not has_closed(old self, self) {
-    any each in @people { each.client == client and each.attention is :done }
+    any each in @people { each.client() == client and each.attention is :done }
   }
 
   // Whoever is done waits only for someone who's thinking, and against a clock that nobody resets.
@@ -226,7 +247,7 @@ fn Contest.finish_turn(
 
   awaited =
     @people.filter(each => each.attention is :thinking).map(each => @game.board.names[each.seat])
-  if awaited.is_empty() { return @close_round(edit mail, edit tx) }
+  if awaited.is_empty() { return @close_round(edit mail, edit tx, now) }
   mail.send_to_all(edit tx, @clients(), "{name} is done. Waiting for {awaited.join(", ")}.")
   if @countdown is not :running(_, _) {
     @countdown = :running(now + turn_time, false)
@@ -238,8 +259,14 @@ spec fn has_closed(before: Contest, after: Contest) -> Bool {
   after.game.board.phase != before.game.board.phase
 }
 
-spec fn awaits_everyone(contest: Contest) -> Bool {
-  every person in contest.people { person.client is none or person.attention is :thinking }
+// A round that opens now waits for those who are connected, or were cut off less than two minutes
+// ago, and for nobody else. Nothing else about them changes.
+spec fn starts_afresh(before: [Person], after: [Person], now: MonotonicTime) -> Bool {
+  after.size == before.size and every at, was in before {
+    is_awaited =
+      was.presence is :connected(_) or (was.presence is :cut_off(since) and now < since + 120s)
+    after[at] == Person { ..was, attention: if is_awaited { :thinking } else { :away } }
+  }
 }
 
 fn time_left(left: Duration) -> Text { "This round closes in {left.seconds()} seconds." }
@@ -258,7 +285,7 @@ pub fn Contest.ring_alarm(edit self, edit mail: Mail, edit tx: Tx, now: Monotoni
   claim has_closed(old self, self)
     == (old @countdown is :running(deadline, true) and now >= deadline)
 
-  claim if has_closed(old self, self) { awaits_everyone(self) }
+  claim if has_closed(old self, self) { starts_afresh(old @people, @people, now) }
 
   // Until then it only warns, which doesn't move the deadline.
   claim if not has_closed(old self, self) {
@@ -277,17 +304,15 @@ pub fn Contest.ring_alarm(edit self, edit mail: Mail, edit tx: Tx, now: Monotoni
     mail.send_to_all(edit tx, @clients(), time_left(warning_time))
   } else {
     mail.send_to_all(edit tx, @clients(), "Time's up.")
-    @close_round(edit mail, edit tx)
+    @close_round(edit mail, edit tx, now)
     @countdown = :ran_out(now)
   }
 }
 
-fn Contest.close_round(edit self, edit mail: Mail, edit tx: Tx) {
-  // The next round starts with no clock, and waits for everyone who's connected.
+fn Contest.close_round(edit self, edit mail: Mail, edit tx: Tx, now: MonotonicTime) {
+  // The next round starts with no clock, and waits for those who are connected or may be back.
   claim has_closed(old self, self) and @countdown is :stopped
-  claim @people.size == (old @people).size and every at, was in old @people {
-    @people[at] == Person { ..was, attention: if was.client is none { :away } else { :thinking } }
-  }
+  claim starts_afresh(old @people, @people, now)
 
   // No robot plays for a person, even one who has left.
   claim before Game.bid(_, bidder, _, _) { is_robots(old @people, bidder) }
@@ -311,13 +336,17 @@ fn Contest.close_round(edit self, edit mail: Mail, edit tx: Tx) {
   } else {
     day = @game.close_building()
     for person in @people {
-      mail.send(edit tx, person.client else continue, report.evening(@game.board, day, person.seat))
+      mail.send(
+        edit tx,
+        person.client() else continue,
+        report.evening(@game.board, day, person.seat),
+      )
     }
   }
 
   mail.send_to_all(edit tx, @clients(), report.overview(@game.board))
   for edit person in @people {
-    person.attention = if person.client is none { :away } else { :thinking }
+    person.attention = if person.is_expected(now) { :thinking } else { :away }
   }
 }
 
@@ -335,19 +364,44 @@ fn Contest.play_robot(edit self, seat: Seat) {
   }
 }
 
-pub fn Contest.disconnect(edit self, edit mail: Mail, edit tx: Tx, client: ClientId) {
-  // Someone who leaves keeps their diners and their orders, and the clock runs on.
+pub fn Contest.cut_off(
+  edit self,
+  edit mail: Mail,
+  edit tx: Tx,
+  client: ClientId,
+  now: MonotonicTime,
+) {
+  // They keep their diners, their orders and their turn, and the clock runs on.
   claim identical(self, Contest { ..old self, people: @people })
   claim @people.size == (old @people).size and every at, was in old @people {
-    @people[at] == was or (was.client == client and @people[at] == Person { ..was, client: none })
+    @people[at] == was
+      or (was.client() == client and @people[at] == Person { ..was, presence: :cut_off(now) })
   }
 
   claim any at in 0..@people.size {
-    (old @people)[at].client == client and @people[at].client is none
+    (old @people)[at].client() == client and @people[at].presence == :cut_off(now)
   }
 
   edit person = @people[@position_of(client)]
-  person.client = none
+  person.presence = :cut_off(now)
+  news = "{@game.board.names[person.seat]} was cut off, and may be back."
+  mail.send_to_all(edit tx, @clients(), news)
+}
+
+pub fn Contest.quit(edit self, edit mail: Mail, edit tx: Tx, client: ClientId) {
+  // They keep their diners and their orders, and the clock runs on.
+  claim identical(self, Contest { ..old self, people: @people })
+  claim @people.size == (old @people).size and every at, was in old @people {
+    @people[at] == was
+      or (was.client() == client and @people[at] == Person { ..was, presence: :quit })
+  }
+
+  claim any at in 0..@people.size {
+    (old @people)[at].client() == client and @people[at].presence is :quit
+  }
+
+  edit person = @people[@position_of(client)]
+  person.presence = :quit
   news = "{@game.board.names[person.seat]} has left."
   mail.send_to_all(edit tx, @clients(), news)
 }
@@ -363,14 +417,14 @@ pub fn Contest.rejoin(
 ) -> ClientId? {
   // Only a seat with this very key changes hands. Its orders stay, and the clock runs on.
   claim identical(self, Contest { ..old self, people: @people })
-  claim any person in @people { person.key == key and person.client == client }
+  claim any person in @people { person.key == key and person.client() == client }
   claim @people.size == (old @people).size and every at, was in old @people {
     current = @people[at]
     current == was
       or (was.key == key
         and current.key == key
         and current.seat == was.seat
-        and result == was.client)
+        and result == was.client())
   }
 
   // Whoever comes back is waited for, unless they were already done.
@@ -382,7 +436,8 @@ pub fn Contest.rejoin(
 
   others = @clients()
   edit person = @people.first_where(each => each.key == key) else panic("the key is for this game")
-  previous = replace(edit person.client, client)
+  previous = person.client()
+  person.presence = :connected(client)
   if person.attention is :away { person.attention = :thinking }
   seat = person.seat
 

@@ -178,7 +178,7 @@ test "no rival sees my losing bids, or my plan as I leave and come back, whichev
     for seat in rivals {
       surveys = first_plots.map(plot => "survey {plot} 20\n").join("")
       seen = send_in_both(seat, "look\n{surveys}raise {mine} 1\nraise {first_plots[seat]} 5\n")
-      expect seen.contains("p{me} has left.") and seen.count("would sell") == 4
+      expect seen.contains("p{me} was cut off") and seen.count("would sell") == 4
     }
 
     expect send("busy{me}", keys[0][me]).contains("up to 150 ft for $290.")
@@ -278,13 +278,24 @@ test "the clock alone can end a game" with scenarios {
   })
 }
 
-test "someone who has left is waited for in that round only" with scenarios {
+// Expects ann to hear that the clock has closed the round, 120 seconds from now and no sooner.
+fn expect_two_minutes_until(title: Str) {
+  wait(119s)
+  expect receive("ann") == "This round closes in 20 seconds.\n"
+  wait(2s)
+  closing = receive("ann")
+  expect closing.starts_with("Time's up.\n") and closing.contains(title)
+}
+
+test "a round that opens over two minutes after I'm cut off doesn't wait for me" with scenarios {
   with_server(() => {
     start_duel("ann", "bob")
     close("bob")
-    expect send("ann", "done\n").starts_with("bob has left.\nann is done. Waiting for bob.\n")
-    wait(125s)
-    expect receive("ann").contains("DAY 1 OF 5: BUILDING")
+    wait(10s)
+    expect send("ann", "done\n")
+      .starts_with("bob was cut off, and may be back.\nann is done. Waiting for bob.\n")
+    expect_two_minutes_until("DAY 1 OF 5: BUILDING")
+    wait(5s)
     expect send("ann", "done\n").contains("DAY 2 OF 5: AUCTION")
   })
 }
@@ -444,5 +455,58 @@ test "a rival can't play out the game while I'm cut off" with scenarios {
     close("bob")
     _ = send("ann", "done\n".repeat(10))
     expect send("bob", key).contains("DAY 1 OF 5: BUILDING")
+  })
+}
+
+// Bob is cut off after his bid, and ann gets as far as she can. Returns the line that rejoins him.
+fn cut_bob_off_after_his_bid() -> Text {
+  key = start_ann_and_bob()
+  _ = send("bob", "bid 20 120\ndone\n") + receive("ann")
+  close("bob")
+  expect receive("ann") == "bob was cut off, and may be back.\n"
+  expect send("ann", "done\n").contains("Mile 20 goes to bob for $120.")
+  expect send("ann", "done\n")
+    == "ann is done. Waiting for bob.\nThis round closes in 120 seconds.\n"
+  key
+}
+
+test "someone who's cut off has time to come back and build" with scenarios {
+  with_server(() => {
+    key = cut_bob_off_after_his_bid()
+    wait(30s)
+    evening = send("bob", key + "raise 20 30\ndone\n")
+    expect evening.lines().any(line => {
+      line.starts_with("bob sold") and line.ends_with("spent $30 on building.")
+    })
+
+    expect evening.contains("DAY 2 OF 5: AUCTION")
+  })
+}
+
+test "someone who never comes back costs me one round's clock" with scenarios {
+  with_server(() => {
+    _ = cut_bob_off_after_his_bid()
+    expect_two_minutes_until("DAY 2 OF 5: AUCTION")
+    wait(5s)
+    expect send("ann", "done\n").contains("DAY 2 OF 5: BUILDING")
+  })
+}
+
+test "someone whose connection the server closes is cut off too" with scenarios {
+  is_quiet = each(false, true)
+  with_server(() => {
+    start_duel("ann", "bob")
+    wait(20m)
+    _ = send("ann", "look\n")
+    if is_quiet { wait(10m) } else { _ = send("bob", "x".repeat(300)) }
+    expect receive("ann") == "bob was cut off, and may be back.\n"
+  })
+}
+
+test "a connection that a rejoin replaces is neither cut off nor gone" with scenarios {
+  with_server(() => {
+    _ = send("bob-again", start_ann_and_bob())
+    close("bob")
+    expect receive("ann") == ""
   })
 }

@@ -4,7 +4,12 @@ part of contest
 
 // All that can happen to a contest once it has started. Add a case and a proof for each new method
 // that the server calls with its Mail.
-type Event = moves(ClientId, Move) | leaves(ClientId) | rejoins(ClientId, key: SeatKey) | alarm
+type Event =
+  | moves(ClientId, Move)
+  | is_cut_off(ClientId)
+  | quits(ClientId)
+  | rejoins(ClientId, key: SeatKey)
+  | alarm
 
 // One run has the contest's own game, and the other has `other_game` in its place.
 pub data Trial {
@@ -55,10 +60,16 @@ pub fn other_moves_tell_nothing(trial: Trial, client: ClientId, move: Move) -> P
   tells_nothing(trial, :moves(client, move))
 }
 
-pub fn leaving_tells_nothing(trial: Trial, client: ClientId) -> ProofOnly<Bool> fails nothing {
+pub fn a_cut_off_tells_nothing(trial: Trial, client: ClientId) -> ProofOnly<Bool> fails nothing {
   claim result
 
-  tells_nothing(trial, :leaves(client))
+  tells_nothing(trial, :is_cut_off(client))
+}
+
+pub fn quitting_tells_nothing(trial: Trial, client: ClientId) -> ProofOnly<Bool> fails nothing {
+  claim result
+
+  tells_nothing(trial, :quits(client))
 }
 
 pub fn rejoining_tells_nothing(trial: Trial, client: ClientId, key: SeatKey) -> ProofOnly<Bool>
@@ -99,7 +110,8 @@ inline fn outcome(trial: Trial, played: Game, event: Event) -> Outcome {
     ) catch refusal {
       return Outcome { contest, mail, refusal }
     }
-    :leaves(client) => contest.disconnect(edit mail, edit tx, client)
+    :is_cut_off(client) => contest.cut_off(edit mail, edit tx, client, trial.now)
+    :quits(client) => contest.quit(edit mail, edit tx, client)
     :rejoins(client, key) => _ = contest.rejoin(edit mail, edit tx, client, key, trial.now)
     :alarm => contest.ring_alarm(edit mail, edit tx, trial.now)
   }
@@ -112,7 +124,7 @@ inline fn outcome(trial: Trial, played: Game, event: Event) -> Outcome {
 spec fn only_secrets_differ(trial: Trial, event: Event) -> Bool {
   identical(trial.other_game.board, trial.contest.game.board)
     and every person in trial.contest.people {
-      is_readers = person.client == trial.reader or event == :rejoins(trial.reader, person.key)
+      is_readers = person.client() == trial.reader or event == :rejoins(trial.reader, person.key)
       if is_readers {
         game.has_same_orders(trial.other_game, trial.contest.game, person.seat)
       }

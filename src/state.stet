@@ -21,6 +21,8 @@ type ContestId = distinct Int
 // A client that has no Place hasn't joined anything.
 type Place = waiting(room: Name) | playing(ContestId)
 
+type Departure = cut_off | quit
+
 pub type State {
   pub mail: Mail = Mail(),
   places: Table<ClientId, Place> = Table(),
@@ -52,7 +54,13 @@ pub fn State.connect(edit self, edit tx: Tx) -> ClientId {
   client
 }
 
+// Someone who typed `quit`, or whose connection was replaced, has no place left to leave by now.
 pub fn State.disconnect(edit self, edit tx: Tx, client: ClientId) {
+  @leave(edit tx, client, :cut_off)
+  @mail.close(client)
+}
+
+fn State.leave(edit self, edit tx: Tx, client: ClientId, departure: Departure) {
   match @places.get(client) {
     some(:waiting(name)) => {
       @rooms.at_to_edit(name).remove(client)
@@ -63,14 +71,18 @@ pub fn State.disconnect(edit self, edit tx: Tx, client: ClientId) {
       }
     }
     some(:playing(id)) => {
-      @contests.at_to_edit(id).disconnect(edit @mail, edit tx, client)
-      if @contests.at(id).clients().is_empty() { @desert(edit tx, id) }
+      edit left = @contests.at_to_edit(id)
+      match departure {
+        :cut_off => left.cut_off(edit @mail, edit tx, client, Clock.monotonic())
+        :quit => left.quit(edit @mail, edit tx, client)
+      }
+
+      if left.clients().is_empty() { @desert(edit tx, id) }
     }
     none => {}
   }
 
   @places.remove(client)
-  @mail.close(client)
 }
 
 pub fn State.run(edit self, edit tx: Tx, client: ClientId, command: Command) fails Refusal {
@@ -81,7 +93,10 @@ pub fn State.run(edit self, edit tx: Tx, client: ClientId, command: Command) fai
   if @mail.is_hung_up(client) { return }
   match command {
     :help => @mail.send(edit tx, client, help.rules)
-    :quit => @mail.send_last(edit tx, client, "Drive safely.")
+    :quit => {
+      @mail.send_last(edit tx, client, "Drive safely.")
+      @leave(edit tx, client, :quit)
+    }
     :join(name, room_name) => {
       @refuse_if_placed(client)
       @rooms.get_or_insert(room_name, Room()).add_person(name, client)
