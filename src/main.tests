@@ -510,3 +510,18 @@ test "a connection that a rejoin replaces is neither cut off nor gone" with scen
     expect receive("ann") == ""
   })
 }
+
+test "when the last rival that I'm waiting for quits, the round closes at once" with scenarios {
+  with_server(() => {
+    start_duel("ann", "bob")
+    _ = send("ann", "done\n") + receive("bob")
+    goodbye = write_bytes("bob", "bid 20 120\nquit\n", 1s)
+    expect goodbye.bytes() == "Your secret orders: $120 for mile 20.\nDrive safely.\n"
+    expect goodbye.is_closed()
+
+    news = receive("ann")
+    expect news.starts_with("bob has left.\n\n=== SOLD ===\n")
+    expect news.contains("Mile 20 goes to bob for $120.") and not news.contains("cut off")
+    expect send("ann", "done\n").contains("DAY 2 OF 5: AUCTION")
+  })
+}
