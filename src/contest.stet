@@ -49,6 +49,21 @@ fn Person.is_expected(self, now: MonotonicTime) -> Bool {
 }
 
 pub type Contest { game: Game, people: List<Person>, countdown: Countdown = :stopped }
+  // The clock runs just when someone is done, and then the round has someone to wait for. That's
+  // never someone who has quit.
+  claim every pub method {
+    if is_wait_fair(old self) { is_wait_fair(self) }
+  }
+
+spec fn is_wait_fair(contest: Contest) -> Bool {
+  is_anyone_done = any person in contest.people { person.attention is :done }
+  is_anyone_thinking = any person in contest.people { person.attention is :thinking }
+  (contest.countdown is :running(_, _)) == is_anyone_done
+    and (is_anyone_thinking or not is_anyone_done)
+    and every person in contest.people {
+      person.presence is not :quit or person.attention is not :thinking
+    }
+}
 
 pub fn Contest.new(guests: [Guest], seed: Int) -> Contest {
   // Each person sits where they joined, and only a robot's seat is left to a robot.
@@ -62,7 +77,7 @@ pub fn Contest.new(guests: [Guest], seed: Int) -> Contest {
 
   // The first round waits for everyone, with no clock.
   claim every person in result.people { person.attention is :thinking }
-  claim result.countdown is :stopped
+  claim result.countdown is :stopped and is_wait_fair(result)
 
   // Nobody can guess a key, since each is a draw of its own from the system's random bytes.
   claim before Random.bytes(size) { size >= 16 }

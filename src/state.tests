@@ -26,6 +26,7 @@ type Action =
   | raise(u8)
   | done
   | drop
+  | quit
   | stall
 
 fn State.act(edit self, edit clients: List<ClientId>, who: OneOfThree, action: Action) {
@@ -48,6 +49,7 @@ fn State.act(edit self, edit clients: List<ClientId>, who: OneOfThree, action: A
       @disconnect(edit tx, client)
       clients[who] = @connect(edit tx)
     }
+    :quit => @run_line(client, "quit")
     :stall => {
       _ = tasks.sleep(110s)
       for id in @contests.keys() { @ring_alarm(edit tx, id, Clock.monotonic()) }
@@ -121,7 +123,12 @@ type Model {
   news: List<Text> = [],  // what everyone who's connected has yet to be told
 }
 
-data Player { is_awaited: Bool = true, is_done: Bool = false, cut_off_at: Int? = none }
+data Player {
+  is_awaited: Bool = true,
+  is_done: Bool = false,
+  has_quit: Bool = false,
+  cut_off_at: Int? = none,
+}
 
 fn Model.is_over(self) -> Bool { @round == 10 }
 
@@ -136,7 +143,11 @@ fn Model.next_round(edit self) {
   @news.push(@title())
   for edit player in @players {
     player.is_done = false
-    player.is_awaited = if player.cut_off_at is some(at) { @now < at + 120 } else { true }
+    player.is_awaited = if player.cut_off_at is some(at) {
+      @now < at + 120
+    } else {
+      not player.has_quit
+    }
   }
 }
 
@@ -149,6 +160,14 @@ fn Model.finish(edit self, who: OneOfThree) {
   if awaited.is_empty() { return @next_round() }
   @news.push("p{who} is done. Waiting for {awaited.join(", ")}.")
   @deadline = @deadline else (@now + 120)
+}
+
+fn Model.quit(edit self, who: OneOfThree) {
+  @players[who].has_quit = true
+  @players[who].is_awaited = false
+  if @players.any(player => player.is_done) and not @players.any(player => player.is_awaited) {
+    @next_round()
+  }
 }
 
 fn Model.rejoin(edit self, who: OneOfThree) {
@@ -165,7 +184,7 @@ fn Model.pass_ten_seconds(edit self) {
 }
 
 type TensOfSeconds = Int where 1 <= it <= 13
-type Step = done | drop | rejoin | wait(TensOfSeconds)
+type Step = done | drop | quit | rejoin | wait(TensOfSeconds)
 
 // Reads a client's mail, and returns the lines that say which round it is and who it waits for.
 fn State.round_news(edit self, client: ClientId) -> List<Text> {
@@ -209,6 +228,13 @@ test "however three players come and go, each round waits for just those that it
       :drop => {
         state.disconnect(edit tx, clients[who].take() else continue)
         model.players[who].cut_off_at = model.now
+      }
+      :quit => {
+        client = clients[who].take() else continue
+        state.run_line(client, "quit")
+        expect state.mail.collect(client) == mail.Outbox { text: "Drive safely.\n", is_last: true }
+        state.disconnect(edit tx, client)
+        model.quit(who)
       }
       :rejoin => {
         client = state.connect(edit tx)
