@@ -32,6 +32,8 @@
 - For three seconds after the clock closes a round, `done` is refused, since it was probably meant for that round.
 - Someone is cut off when their connection ends in any way but their own `quit`, even if the server closes it. A connection that a rejoin replaces is neither.
 - The two minutes count from the last time that they were cut off, and a round that opens exactly two minutes later doesn't wait for them.
+- Someone who types `quit` is sent `Drive safely.` and nothing more, even if that closes the round. If it doesn't, the clock stays as it was, so a game that everyone quits before any `done` stays where it is.
+- A `done` still counts after its player has left.
 - Someone who leaves, either way, keeps their diners, their orders and their key. If they rejoin, the open round waits for them unless they had typed `done` in it.
 - Rejoining hangs up the seat's old connection, and drops any lines of its that are waiting. A wrong key hangs up the new one, and a key stops working when its game ends.
 - The 1,000 games that were most recently deserted by all their players are kept for rejoining.

@@ -275,12 +275,14 @@ spec fn has_closed(before: Contest, after: Contest) -> Bool {
 }
 
 // A round that opens now waits for those who are connected, or were cut off less than two minutes
-// ago, and for nobody else. Nothing else about them changes.
+// ago, and for nobody else.
+spec fn is_awaited(person: Person, now: MonotonicTime) -> Bool {
+  person.presence is :connected(_) or (person.presence is :cut_off(since) and now < since + 120s)
+}
+
 spec fn starts_afresh(before: [Person], after: [Person], now: MonotonicTime) -> Bool {
   after.size == before.size and every at, was in before {
-    is_awaited =
-      was.presence is :connected(_) or (was.presence is :cut_off(since) and now < since + 120s)
-    after[at] == Person { ..was, attention: if is_awaited { :thinking } else { :away } }
+    after[at] == Person { ..was, attention: if is_awaited(was, now) { :thinking } else { :away } }
   }
 }
 
@@ -403,22 +405,50 @@ pub fn Contest.cut_off(
   mail.send_to_all(edit tx, @clients(), news)
 }
 
-pub fn Contest.quit(edit self, edit mail: Mail, edit tx: Tx, client: ClientId) {
-  // They keep their diners and their orders, and the clock runs on.
-  claim identical(self, Contest { ..old self, people: @people })
-  claim @people.size == (old @people).size and every at, was in old @people {
-    @people[at] == was
-      or (was.client() == client and @people[at] == Person { ..was, presence: :quit })
-  }
-
+pub fn Contest.quit(edit self, edit mail: Mail, edit tx: Tx, client: ClientId, now: MonotonicTime) {
   claim any at in 0..@people.size {
     (old @people)[at].client() == client and @people[at].presence is :quit
   }
 
+  // A quit closes a round only if someone is done, and nobody else is still being waited for.
+  claim if has_closed(old self, self) {
+    any each in old @people { each.attention is :done }
+  }
+
+  claim if has_closed(old self, self) {
+    every each in old @people { each.client() == client or each.attention is not :thinking }
+  }
+
+  // Otherwise they keep their diners and their orders, and the clock stays as it was.
+  claim if not has_closed(old self, self) {
+    identical(self, Contest { ..old self, people: @people })
+  }
+
+  // Nobody else leaves with them, and no `done` is undone while the round is open.
+  claim @people.size == (old @people).size and every at, was in old @people {
+    current = @people[at]
+    has_left = was.client() == client and current.presence is :quit
+    attention = if has_closed(old self, self) {
+      if is_awaited(current, now) { Attention.thinking } else { :away }
+    } else if has_left and was.attention is :thinking {
+      :away
+    } else {
+      was.attention
+    }
+
+    current == Person { ..was, presence: if has_left { :quit } else { was.presence }, attention }
+  }
+
   edit person = @people[@position_of(client)]
   person.presence = :quit
+  if person.attention is :thinking { person.attention = :away }
   news = "{@game.board.names[person.seat]} has left."
   mail.send_to_all(edit tx, @clients(), news)
+
+  is_anyone_done = @people.any(each => each.attention is :done)
+  if is_anyone_done and not @people.any(each => each.attention is :thinking) {
+    @close_round(edit mail, edit tx, now)
+  }
 }
 
 // Gives the seat with this key to `client`, and returns the client that had it, if any.

@@ -525,3 +525,74 @@ test "when the last rival that I'm waiting for quits, the round closes at once" 
     expect send("ann", "done\n").contains("DAY 2 OF 5: AUCTION")
   })
 }
+
+test "a quit before anyone is done starts no clock, and a rejoin is waited for" with scenarios {
+  with_server(() => {
+    key = start_ann_and_bob()
+    expect send("bob", "quit\n") == "Drive safely.\n"
+    wait(5m)
+    expect receive("ann") == "bob has left.\n"
+    expect send("bob-again", key).ends_with("Your secret orders: none.\n")
+    expect send("ann", "done\n")
+      == "bob is back.\nann is done. Waiting for bob.\nThis round closes in 120 seconds.\n"
+  })
+}
+
+test "a game that everyone quits before any done stays where it is" with scenarios {
+  with_server(() => {
+    key = rejoin_line(send("ann", "join ann\nrobot\nstart\nbid 20 120\nquit\n"))
+    wait(3m)
+    back = send("again", key)
+    expect back.contains("DAY 1 OF 5: AUCTION")
+    expect back.ends_with("Your secret orders: $120 for mile 20.\n")
+  })
+}
+
+test "a quit leaves the round open for a third player, with the deadline that it had"
+    with scenarios {
+  is_cy_quiet = each(false, true)
+  with_server(() => {
+    for name in ["ann", "bob", "cy"] { _ = send(name, "join {name}\n") }
+    _ = send("ann", "start\ndone\n")
+    wait(30s)
+    _ = send("bob", "quit\n")
+    expect receive("ann") == "bob has left.\n"
+    wait(88s)
+    expect receive("ann") == "This round closes in 20 seconds.\n"
+    if is_cy_quiet { wait(3s) } else { _ = send("cy", "done\n") }
+    closing = receive("ann")
+    expect closing.contains("=== SOLD ===") and closing.starts_with("Time's up.") == is_cy_quiet
+  })
+}
+
+test "a quit can end the game, and its keys with it" with scenarios {
+  with_server(() => {
+    key = start_ann_and_bob()
+    for _ in 0..9 { _ = send("ann", "done\n") + send("bob", "done\n") }
+    expect send("ann", "done\n").contains("DAY 5 OF 5: BUILDING")
+    _ = receive("bob")
+    expect send("bob", "quit\n") == "Drive safely.\n"
+
+    ending = receive("ann")
+    expect ending.starts_with("bob has left.\n\n=== END OF DAY 5 ===\n")
+    expect ending.ends_with("ann and bob share the win!\nType join NAME to play again.\n")
+    expect send("bob-again", key).ends_with("No game in progress has that key. Goodbye.\n")
+    expect send("ann", "join ann\n").starts_with("Waiting: ann.\n")
+  })
+}
+
+test "when a done, a quit and a cut-off come at once, just one round closes" with scenarios {
+  with_server(() => {
+    _ = start_four("p")
+    _ = send("p2", "done\n") + send("p3", "done\n")
+    _ = simulate(only: [], () => tasks.map_index(3, i => match i {
+      0 => _ = send("p0", "done\n")
+      1 => _ = send("p1", "quit\n")
+      else => close("p2")
+    }))
+
+    news = send("p3", "done\n")
+    expect news.count("=== SOLD ===") == 1 and not news.contains("END OF DAY")
+    expect news.contains("p3 is done. Waiting for p0, p2.\n")
+  })
+}

@@ -111,7 +111,7 @@ inline fn outcome(trial: Trial, played: Game, event: Event) -> Outcome {
       return Outcome { contest, mail, refusal }
     }
     :is_cut_off(client) => contest.cut_off(edit mail, edit tx, client, trial.now)
-    :quits(client) => contest.quit(edit mail, edit tx, client)
+    :quits(client) => contest.quit(edit mail, edit tx, client, trial.now)
     :rejoins(client, key) => _ = contest.rejoin(edit mail, edit tx, client, key, trial.now)
     :alarm => contest.ring_alarm(edit mail, edit tx, trial.now)
   }

@@ -71,13 +71,17 @@ fn State.leave(edit self, edit tx: Tx, client: ClientId, departure: Departure) {
       }
     }
     some(:playing(id)) => {
-      edit left = @contests.at_to_edit(id)
+      edit played = @contests.at_to_edit(id)
       match departure {
-        :cut_off => left.cut_off(edit @mail, edit tx, client, Clock.monotonic())
-        :quit => left.quit(edit @mail, edit tx, client)
+        :cut_off => played.cut_off(edit @mail, edit tx, client, Clock.monotonic())
+        :quit => played.quit(edit @mail, edit tx, client, Clock.monotonic())
       }
 
-      if left.clients().is_empty() { @desert(edit tx, id) }
+      if played.is_over() {
+        @dissolve(edit tx, id)
+      } else if played.clients().is_empty() {
+        @desert(edit tx, id)
+      }
     }
     none => {}
   }

@@ -15,6 +15,28 @@ test "only the newest deserted games are kept" {
   expect not state.contests.has(ContestId(2)) and state.contests.has(ContestId(3))
 }
 
+test "a game that ends as its last player quits doesn't push out a deserted one" {
+  var state = State { fixed_seed: 1 }, tx = Tx.for_test()
+  for _ in 0..max_deserted {
+    client = state.connect(edit tx)
+    for line in ["join ann", "robot", "start", "quit"] { state.run_line(client, line) }
+    state.disconnect(edit tx, client)
+  }
+
+  ann = state.connect(edit tx)
+  bob = state.connect(edit tx)
+  state.run_line(ann, "join ann")
+  for line in ["join bob", "start"] { state.run_line(bob, line) }
+  for _ in 0..9 {
+    for client in [ann, bob] { state.run_line(client, "done") }
+  }
+
+  for line in ["done", "quit"] { state.run_line(ann, line) }
+  state.run_line(bob, "quit")
+  expect (state.contests.size(), state.deserted.size()) == (max_deserted, max_deserted)
+  expect state.contests.has(ContestId(1))
+}
+
 type OneOfThree = Int where 0 <= it < 3
 
 type Action =
