@@ -1,10 +1,7 @@
 # Notes
 
 ## Open questions
-- **How much of a statue has to show?** We take its tip. A sight line that only grazes something is blocked.
-- **"Raising a statue never shrinks the road it can be seen from"** is read as being about that one raise. Another statue that's raised on the same day, even the same owner's, can still hide it, so an owner can pay for a raise and end the day seen from fewer miles. The alternative is that statues don't block the view, which the brief says they do.
-- **Should one visitor be limited in how much they do?** Nobody is. Anyone can start and desert 1,000 games in under a second, which drops every other deserted game, or keep the server busy with surveys. The alternative is a quota for each address, which friends on one network would share.
-- **The brief gives no numbers and no ending.** The prices, the sizes and the length of a game are our own, and README.md gives them.
+None.
 
 ## Rules that must always hold
 1. A traveler chooses only a statue that's ahead and really visible from that spot.
@@ -19,6 +16,8 @@
 10. Leaving, either way, tells nobody anyone's bids or plans before the round closes.
 
 ## Other rules
+- It's a statue's tip that has to show, and a sight line that grazes something is blocked.
+- Rule 4 is about that one raise. Another statue that's raised on the same day, even the same owner's, may still hide it.
 - A traveler's eye is 5 ft above the road, and they look once at each mile, starting where they get hungry. A statue at their own mile isn't ahead.
 - Each game has three billboards, 30 ft tall, which never move and advertise nobody's diner.
 - An owner's captured stretches are the miles where a traveler who gets hungry there ends up at their diner.
@@ -36,5 +35,4 @@
 - A `done` still counts after its player has left.
 - Someone who leaves, either way, keeps their diners, their orders and their key. If they rejoin, the open round waits for them unless they had typed `done` in it.
 - Rejoining hangs up the seat's old connection, and drops any lines of its that are waiting. A wrong key hangs up the new one, and a key stops working when its game ends.
-- The 1,000 games that were most recently deserted by all their players are kept for rejoining.
 - A mistyped command is only refused, since people type by hand. A connection is closed for a line over 256 bytes, 30 minutes without input, or falling more than 64 KB behind.

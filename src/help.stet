@@ -23,6 +23,12 @@ pub const rules: Text = """
      right past one that doesn't.
   In the picture, : is a hill, # a billboard, | a statue and $ a plot for sale.
 
+  LEAVING
+  If you're cut off, the open round still waits for you, and so does any that
+  opens in the next two minutes, until its clock runs out. If you type quit, no
+  round waits for you. Either way, you keep your diners, your orders and your
+  key, and can rejoin until the game ends.
+
   COMMANDS
     join NAME [ROOM]     wait for a game; friends can agree on a ROOM
     robot                add a computer rival
@@ -32,7 +38,7 @@ pub const rules: Text = """
     bid MILE DOLLARS     bid in secret; bid again to change it, or 0 to withdraw
     raise MILE FEET      add height in secret; say it again to change it
     done                 finish your turn
-    rejoin KEY           take your seat again after being cut off
+    rejoin KEY           take your seat again after being cut off or quitting
     help                 show this
-    quit                 hang up
+    quit                 hang up, and let the others play on without you
   """

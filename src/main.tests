@@ -19,6 +19,7 @@ test "a visitor is greeted, forgiven a typo, and can quit" with scenarios {
     expect send("ann", "\nhlep\n") == "Sorry, that isn't a command. Type: help\n"
     rules = send("ann", "HELP\r\n")
     expect rules.contains("You start with $300.") and rules.contains("COMMANDS")
+    expect rules.contains("If you're cut off") and rules.contains("If you type quit")
     expect rules.lines().all(line => line.size <= 80)
 
     reply = write_bytes("ann", "quit\nhelp\n", 1s)
