@@ -277,7 +277,7 @@ spec fn has_closed(before: Contest, after: Contest) -> Bool {
 // A round that opens now waits for those who are connected, or were cut off less than two minutes
 // ago, and for nobody else.
 spec fn is_awaited(person: Person, now: MonotonicTime) -> Bool {
-  person.presence is :connected(_) or (person.presence is :cut_off(since) and now < since + 120s)
+  person.presence is :connected(_) or (person.presence is :cut_off(since) and now - since < 120s)
 }
 
 spec fn starts_afresh(before: [Person], after: [Person], now: MonotonicTime) -> Bool {
