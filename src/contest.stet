@@ -55,6 +55,22 @@ pub type Contest { game: Game, people: List<Person>, countdown: Countdown = :sto
     if is_wait_fair(old self) { is_wait_fair(self) }
   }
 
+  // Only the clock ends the turn of someone who's cut off.
+  claim every pub method except [ring_alarm] {
+    every at, was in old @people {
+      if was.presence is :cut_off(_) and was.attention is :thinking {
+        not has_closed(old self, self) and at < @people.size and @people[at].attention is :thinking
+      }
+    }
+  }
+
+  // However people come and go, a running clock keeps its deadline until the round closes.
+  claim every pub method {
+    if old @countdown is :running(deadline, _) and not has_closed(old self, self) {
+      @countdown is :running(due, _) and due == deadline
+    }
+  }
+
 spec fn is_wait_fair(contest: Contest) -> Bool {
   is_anyone_done = any person in contest.people { person.attention is :done }
   is_anyone_thinking = any person in contest.people { person.attention is :thinking }
