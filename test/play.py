@@ -19,6 +19,10 @@ class Player:
     def say(self, line):
         self.socket.sendall(line.encode() + b"\n")
 
+    def hang_up(self):
+        self.lines.close()
+        self.socket.close()
+
     def read_until(self, *texts):
         """Returns all that arrives, up to the end of the first line that has one of `texts`."""
         seen = ""
@@ -70,6 +74,30 @@ def many_games_at_once():
         list(pool.map(play_to_the_end, players, range(len(players))))
 
 
+def a_cut_off_is_waited_for_and_a_quit_is_not():
+    """Bob's connection is reset, and later he quits and hangs up without waiting for a reply."""
+    ann, bob = Player("ann"), Player("bob")
+    ann.say("join ann leaving")
+    ann.read_until("Waiting:")
+    bob.say("join bob leaving\nstart")
+    key = re.search(r"rejoin \w+", bob.read_until("rejoin"))[0]
+    bob.say("done")
+    ann.read_until("bob is done.")
+    bob.hang_up()  # With replies still unread, this resets the connection.
+    ann.read_until("bob was cut off, and may be back.")
+    ann.say("done\ndone")
+    assert "DAY 1 OF 5: BUILDING" in ann.read_until("ann is done. Waiting for bob.")
+
+    bob = Player("bob")
+    bob.say(key)
+    ann.read_until("bob is back.")
+    bob.read_until("This round closes")
+    bob.say("quit")
+    bob.hang_up()
+    news = ann.read_until("===", "cut off")
+    assert news == "bob has left.\n\n=== END OF DAY 1 ===\n", news
+
+
 def a_flood_that_never_reads_delays_nobody():
     flooder, other = Player("flooder"), Player("other")
     flooder.say("join flooder flood\nrobot\nstart" + "\nlook" * 10_000)
@@ -112,7 +140,11 @@ def on_a_new_server(*checks):
         server.kill()
 
 
-on_a_new_server(many_games_at_once, a_flood_that_never_reads_delays_nobody)
+on_a_new_server(
+    many_games_at_once,
+    a_cut_off_is_waited_for_and_a_quit_is_not,
+    a_flood_that_never_reads_delays_nobody,
+)
 
 # What the listener does under load depends on the connections that it has had before.
 on_a_new_server(a_busy_server_still_lets_players_in)
