@@ -29,8 +29,8 @@ None.
 - A room starts its game when a fourth player or robot joins, and is then free for others. Anyone in a room may add a robot or start.
 - Names of players and rooms are 1 to 12 ASCII letters or digits. All input is read in lower case.
 - For three seconds after the clock closes a round, `done` is refused, since it was probably meant for that round.
-- Someone is cut off when their connection ends in any way but their own `quit`, even if the server closes it, or it breaks before their `quit` is read. A connection that a rejoin replaces is neither cut off nor quit.
-- The two minutes count from the last time that they were cut off, and a round that opens exactly two minutes later doesn't wait for them.
+- Someone is cut off when their connection ends in any way but their own `quit`, even if the server closes it, or it breaks before their `quit` is read. Having a connection replaced by a rejoin is neither way of leaving.
+- The two minutes count from the last time that someone was cut off, and a round that opens exactly two minutes later doesn't wait for them.
 - Someone who types `quit` is sent `Drive safely.` and nothing more, even if that closes the round. If it doesn't, the clock stays as it was, so a game that everyone quits before any `done` stays where it is.
 - A `done` still counts after its player has left.
 - Someone who leaves, either way, keeps their diners, their orders and their key. If they rejoin, the open round waits for them unless they had typed `done` in it.
