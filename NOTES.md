@@ -14,12 +14,22 @@ None.
 8. If I'm cut off, no rival's command closes a round that I haven't finished, if it was open then or opened within the next two minutes. Only its clock does.
 9. However anyone leaves and comes back, I never wait longer than the round's clock once I'm done.
 10. Leaving, either way, tells nobody anyone's bids or plans before the round closes.
+11. A billboard never replaces anything, and I pay for mine exactly when it goes up.
+12. Until the round closes, nothing that a rival is sent depends on my billboard order, whatever they type. If it isn't built, nobody else ever learns of it.
+13. Travelers never see through a billboard.
 
 ## Other rules
 - It's a statue's tip that has to show, and a sight line that grazes something is blocked.
-- Rule 4 is about that one raise. Another statue that's raised on the same day, even the same owner's, may still hide it.
+- Rule 4 is about that one raise. Another statue that's raised on the same day, or a new billboard, may still hide it, even if it's the same owner's.
 - A traveler's eye is 5 ft above the road, and they look once at each mile, starting where they get hungry. A statue at their own mile isn't ahead.
-- Each game has three billboards, 30 ft tall, which never move and advertise nobody's diner.
+- Each game starts with three billboards, 30 ft tall, which are never on a plot and so never come down. No billboard advertises a diner, or has an owner once it's up.
+- A mile is free if no statue or billboard stands there. Rivals' orders and future auctions don't matter, and an unsold plot is free.
+- Of several billboards for one mile, the tallest goes up. A tie goes to the owner who had less cash during the round, and then to the one who joined first, whether person or robot. The others still get their raises.
+- `billboard MILE 0` cancels an order for that mile. For any other mile, even one that isn't free, it changes nothing and shows your orders.
+- A billboard comes down, with no refund, when its mile comes up for sale, even if it went up the day before. Everyone is told after that day's report, from west to east. As with a report, someone who's away isn't told later.
+- `scout` lists up to five miles, best first and westernmost first among equals. It counts your ordered raises but not your ordered billboard, and doesn't ask whether you can pay. `survey` counts both.
+- A robot chooses its raises first, and then the billboard that pays best out of the cash left, if any pays.
+- The board's list of billboards and each owner's line break after the last comma that fits in 80 columns, and the rest is indented by four spaces.
 - An owner's captured stretches are the miles where a traveler who gets hungry there ends up at their diner.
 - The first auction has one plot more than there are owners. Later ones have one plot, or two with four owners. An unsold plot isn't offered again.
 - Of equal bids, the earlier wins, and a bid that's sent again counts as new, even for the same amount. Robots bid last. Losing bids are never shown.
