@@ -25,7 +25,7 @@ pub fn panorama(road: Road, for_sale: [Mile]) -> Text {
     for row in 0..ground_row { rows[row][mile] = ':' }
     rows[ground_row][mile] = surface(road, mile)
     for row in ground_row + 1..=top_row {
-      rows[row][mile] = if spot.roadside is :billboard { '#' } else { '|' }
+      rows[row][mile] = if spot.roadside is :billboard(_) { '#' } else { '|' }
     }
 
     if for_sale.has(mile) { rows[top_row + 1][mile] = '$' }

@@ -5,7 +5,8 @@ import ./refusal { Refusal, because }
 pub const miles = 72
 pub const max_ground = 80
 pub const eye_height = 5
-pub const billboard_height = 30
+pub const min_billboard = 10
+pub const max_billboard = 60
 pub const first_height = 10  // A plot comes with a statue this tall.
 pub const max_height = 150
 pub const max_owners = 4
@@ -13,12 +14,13 @@ pub const max_owners = 4
 pub type Mile = Int where 0 <= it < miles
 pub type Ground = Int where 0 <= it <= max_ground
 pub type Height = Int where first_height <= it <= max_height
+pub type BillboardHeight = Int where min_billboard <= it <= max_billboard
 
 // An owner's position in the game's list of owners.
 pub type Seat = Int where 0 <= it < max_owners
 
 pub data Statue { owner: Seat, height: Height }
-pub type Roadside = nothing | billboard | statue(Statue)
+pub type Roadside = nothing | billboard(BillboardHeight) | statue(Statue)
 pub data Spot { ground: Ground, roadside: Roadside = :nothing }
 pub data Road { spots: [Spot; miles] }
 
@@ -30,11 +32,15 @@ pub fn Road.statue_at(self, mile: Mile) -> Statue? {
   if @spots[mile].roadside is :statue(statue) { statue } else { none }
 }
 
+pub fn Road.billboard_at(self, mile: Mile) -> BillboardHeight? {
+  if @spots[mile].roadside is :billboard(height) { height } else { none }
+}
+
 // The highest point of a spot, measured from sea level.
 pub fn Spot.skyline(self) -> Int {
   @ground + match @roadside {
     :nothing => 0
-    :billboard => billboard_height
+    :billboard(height) => height
     :statue(statue) => statue.height
   }
 }
@@ -42,7 +48,7 @@ pub fn Spot.skyline(self) -> Int {
 // The claims' own account of sight, which shares no function with the code.
 spec fn top_of(spot: Spot) -> Int {
   if spot.roadside is :statue(statue) { return spot.ground + statue.height }
-  if spot.roadside is :billboard { spot.ground + billboard_height } else { spot.ground }
+  if spot.roadside is :billboard(height) { spot.ground + height } else { spot.ground }
 }
 
 spec fn is_between(mile: Int, a: Int, b: Int) -> Bool { a < mile < b or b < mile < a }

@@ -19,16 +19,24 @@ test "a hill hides a statue until its tip is above the sight line, and grazing i
 
 test "billboards and other statues block the view, in either direction" {
   var plain = road_with([], [(20, 0, 20), (30, 1, 40)])
-  plain.spots[10].roadside = :billboard
+  plain.spots[10].roadside = :billboard(30)
   expect not plain.can_see(9, 20)
   expect plain.can_see(10, 20)
   expect plain.can_see(30, 20)
   expect not plain.can_see(31, 20)
 }
 
+test "a billboard blocks the view up to its own height" {
+  // From an eye 5 ft up at mile 0, the line to a 45 ft tip at mile 20 is 25 ft up at mile 10.
+  height = each(10, 24, 25, 60)
+  var plain = road_with([], [(20, 0, 45)])
+  plain.spots[10].roadside = :billboard(height)
+  expect plain.can_see(0, 20) == (height < 25)
+}
+
 test "a hilltop sees over a billboard in the valley" {
   var hilly = road_with([(0, 80)], [(20, 0, 10)])
-  hilly.spots[5].roadside = :billboard
+  hilly.spots[5].roadside = :billboard(30)
   expect hilly.can_see(0, 20)
 }
 

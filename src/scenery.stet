@@ -7,6 +7,7 @@ pub const plot_count = 13
 const plot_spacing = 5
 const first_plot = 4
 const billboard_count = 3
+const billboard_height = 30
 
 // How many travelers go each way. The steady ones get hungry anywhere, and the rush at one place.
 const steady_travelers = 60
@@ -23,7 +24,10 @@ pub fn landscape(edit rng: Rng) -> Landscape {
   var plots = List.filled_by(plot_count, i => Mile(first_plot + i * plot_spacing + rng.below(3)))
   open_miles =
     List.filled_by(miles, mile => mile).filter(mile => plots.all(plot => (plot - mile).abs() > 1))
-  for mile in rng.sample(open_miles, billboard_count) { highway.spots[mile].roadside = :billboard }
+  for mile in rng.sample(open_miles, billboard_count) {
+    highway.spots[mile].roadside = :billboard(billboard_height)
+  }
+
   rng.shuffle(edit plots)
   Landscape { road: highway, plots }
 }
@@ -72,7 +76,7 @@ test "every landscape is hilly, and its plots are vacant and well apart" (seed: 
   Landscape { road: highway, plots } = landscape(edit rng)
   expect highway.spots.any(spot => spot.ground >= 35)
   expect highway.spots.any(spot => spot.ground <= 25)
-  expect highway.spots.count(spot => spot.roadside is :billboard) == 3
+  expect highway.spots.count(spot => spot.roadside == :billboard(30)) == 3
   expect plots.all(plot => highway.spots[plot].roadside is :nothing and 0 < plot < miles - 1)
   in_order = plots.sorted()
   for i in 1..plot_count { expect in_order[i] - in_order[i - 1] >= 3 }

@@ -1,4 +1,4 @@
-import ./road { Ground, Height }
+import ./road { BillboardHeight, Ground, Height }
 import ./samples { road_with }
 
 fn eastbound(hungry_at: Mile) -> Traveler { Traveler { heading: :east, hungry_at } }
@@ -48,15 +48,15 @@ fn first_above_horizon(tops: [Int], statues: [Int], eye: Int, ahead: [Int]) -> I
 
 test "travelers agree with a model that sweeps the horizon" (
   grounds: [Ground; miles],
-  signs: [Mile; 4],
+  signs: [(Mile, BillboardHeight); 4],
   statues: [(Mile, Height); 5],
   traveler: Traveler,
 ) {
   var world = samples.flat_road(), tops = grounds.map(ground => Int(ground))
   for mile, ground in grounds { world.spots[mile].ground = ground }
-  for mile in signs {
-    world.spots[mile].roadside = :billboard
-    tops[mile] = grounds[mile] + 30
+  for (mile, height) in signs {
+    world.spots[mile].roadside = :billboard(height)
+    tops[mile] = grounds[mile] + height
   }
 
   for (mile, height) in statues {
