@@ -7,6 +7,8 @@ import ./plan { Plan }
 import ./road { Mile, Road, Seat, miles }
 import ./traffic { Heading, Traveler }
 
+const line_width = 80
+
 pub fn overview(board: Board) -> Text {
   var lines: List<Text> = ["", "=== {title(board)} ==="]
   lines.push(picture.panorama(board.road, board.plots.filter(plot => board.is_for_sale(plot))))
@@ -20,6 +22,8 @@ pub fn overview(board: Board) -> Text {
     lines.push(picture.hunger(board.travelers))
   }
 
+  signs = billboards(board.road)
+  if not signs.is_empty() { lines.push(listing("Billboards", signs)) }
   for seat in board.seats() { lines.push(holdings(board, seat)) }
   lines.push(next_step(board))
   lines.join("\n")
@@ -34,9 +38,34 @@ fn title(board: Board) -> Text {
 }
 
 fn holdings(board: Board, seat: Seat) -> Text {
-  statues = statues_of(board.road, seat).map(((mile, height)) => "{height} ft at mile {mile}")
   owner = "{mascot(seat).art} {board.names[seat]} has ${board.cash[seat]}"
-  if statues.is_empty() { "{owner}." } else { "{owner}: {statues.join(", ")}." }
+  statues = statues_of(board.road, seat)
+  if statues.is_empty() { "{owner}." } else { listing(owner, statues) }
+}
+
+// Lists each `(mile, height)`, and breaks a long line after the last comma that fits.
+fn listing(heading: Str, standing: [(Mile, Int)]) -> Text {
+  var lines = List<Text>(), line = "{heading}:"
+  for at, (mile, height) in standing {
+    item = "{height} ft at mile {mile}{if at == standing.size - 1 { "." } else { "," }}"
+    if line.size + 1 + item.size <= line_width {
+      line.add(" {item}")
+    } else {
+      lines.push(replace(edit line, "    {item}"))
+    }
+  }
+
+  lines.push(line)
+  lines.join("\n")
+}
+
+fn billboards(road: Road) -> List<(Mile, Int)> {
+  var found = List<(Mile, Int)>()
+  for mile in 0..miles {
+    if road.billboard_at(mile) is some(height) { found.push((mile, height)) }
+  }
+
+  found
 }
 
 fn statues_of(road: Road, seat: Seat) -> List<(Mile, Int)> {
