@@ -32,6 +32,10 @@ pub fn Board.leaders(self) -> List<Seat> {
   @seats().filter(seat => @seats().all(rival => @cash[rival] <= @cash[seat]))
 }
 
+pub fn Board.refuse_unless_building(self) fails Refusal {
+  if @phase is not :building { fail because("building starts after the auction.") }
+}
+
 pub fn Board.own_statue(self, seat: Seat, mile: Mile) -> Statue fails Refusal {
   if @road.statue_at(mile) is some(statue) and statue.owner == seat { return statue }
   fail because("you have no statue at mile {mile}.")

@@ -3,7 +3,7 @@
 import random { Rng }
 import ./auction { Bid }
 import ./board { Board, last_day, meal_price, min_owners, starting_cash }
-import ./plan { Plan, Raise }
+import ./plan { Billboard, Plan, Raise }
 import ./refusal { Refusal, because }
 import ./road { Mile, Road, Seat, Statue, first_height, max_height, max_owners, miles }
 import ./scenery
@@ -170,7 +170,7 @@ pub fn Game.raise(edit self, seat: Seat, mile: Mile, feet: Size) fails Refusal {
     raise.mile == mile or @plans[seat].raises.has(raise)
   }
 
-  if @board.phase is not :building { fail because("building starts after the auction.") }
+  @board.refuse_unless_building()
   statue = @board.own_statue(seat, mile)
   var draft = @plans[seat]
   draft.raises.retain(raise => raise.mile != mile)
@@ -182,13 +182,28 @@ pub fn Game.raise(edit self, seat: Seat, mile: Mile, feet: Size) fails Refusal {
 }
 
 // The statue is this owner's, its new height is legal, and they can pay for it on top of their
-// orders for other statues.
+// orders for other statues and a billboard.
 spec fn may_raise(board: Board, ordered: Plan, seat: Seat, mile: Mile, feet: Size) -> Bool {
   :statue(statue) = board.road.spots[mile].roadside else return false
   if statue.owner != seat or statue.height + feet > max_height { return false }
   others = ordered.raises.filter(raise => raise.mile != mile)
   bill = plan.bill_for(others) + plan.cost_of_feet(statue.height, statue.height + feet)
-  board.phase is :building and bill <= board.cash[seat]
+  board.phase is :building and bill + (ordered.billboard?.height else 0) <= board.cash[seat]
+}
+
+// Replaces the owner's earlier billboard, if any. One of 0 feet only cancels an order for this
+// mile.
+pub fn Game.order_billboard(edit self, seat: Seat, mile: Mile, feet: Size) fails Refusal {
+  @board.refuse_unless_building()
+  var draft = @plans[seat]
+  if feet > 0 {
+    draft.billboard = Billboard { mile, height: road.billboard_height(feet) }
+    if not @board.road.is_free(mile) { fail because("something already stands at mile {mile}.") }
+  } else if draft.billboard?.mile == mile {
+    draft.billboard = none
+  }
+
+  @adopt(seat, draft)
 }
 
 fn Game.adopt(edit self, seat: Seat, take draft: Plan) fails Refusal {
@@ -211,13 +226,16 @@ pub spec fn has_same_orders(a: Game, b: Game, seat: Seat) -> Bool {
   made_by(a.bids, seat) == made_by(b.bids, seat) and a.plans[seat] == b.plans[seat]
 }
 
-// What happened on a day. All of it is public once the day is over.
+// What happened on a day. All of it but `lost_miles` is public once the day is over.
 pub data Day {
   number: Int,
-  plans: [Plan; max_owners],
-  road: Road,  // as the travelers saw it
+  plans: [Plan; max_owners],  // as they were built and billed
+  road: Road,                 // as the travelers saw it
   travelers: List<Traveler>,
   meals: [Int; max_owners],
+
+  // Where each owner's billboard lost to a rival's. Only that owner may be told.
+  lost_miles: [Mile?; max_owners] = [none; max_owners],
 }
 
 // Builds everyone's plans, drives the traffic, and begins the next day or ends the game.
@@ -269,14 +287,23 @@ pub fn Game.close_building(edit self) -> Day {
     @board.phase is :bidding and @board.day == (old @board).day + 1
   }
 
-  plans = replace(edit @plans, [Plan {}, Plan {}, Plan {}, Plan {}])
+  var plans = replace(edit @plans, [Plan {}, Plan {}, Plan {}, Plan {}])
+  lost_miles = plan.drop_beaten_billboards(edit plans, @board.cash)
   for seat in 0..max_owners { plans[seat].build(seat, edit @board.road) }
   meals = traffic.drive(@board.road, @board.travelers)
   for seat in 0..max_owners {
     @board.cash[seat] += meal_price * meals[seat] - plans[seat].price()
   }
 
-  day = Day { number: @board.day, plans, road: @board.road, travelers: @board.travelers, meals }
+  day = Day {
+    number: @board.day,
+    plans,
+    road: @board.road,
+    travelers: @board.travelers,
+    meals,
+    lost_miles,
+  }
+
   if @board.day == last_day {
     @board.phase = :over
   } else {
@@ -291,7 +318,5 @@ pub fn Game.close_building(edit self) -> Day {
 }
 
 spec fn is_ordered(plans: [Plan; max_owners], mile: Int) -> Bool {
-  any seat in 0..max_owners {
-    any raise in plans[seat].raises { raise.mile == mile }
-  }
+  any seat in 0..max_owners { plan.builds_at(plans[seat], mile) }
 }

@@ -135,3 +135,88 @@ test "each day, a bid is taken for the plots on offer and for no other mile" (se
     _ = game.close_building()
   }
 }
+
+test "a billboard needs a building round, a free mile and a legal height" {
+  var game = new_game()
+  expect game.order_billboard(0, 33, each(0, 30)) fails because(
+    "building starts after the auction."
+  )
+
+  game = building_game()
+  game.order_billboard(0, 33, each(10, 60))
+  ordered = game.plan_of(0)
+  for mile in [game.board.plots[0], game.board.plots[1], 22] {
+    expect game.order_billboard(0, mile, 30) fails because(
+      "something already stands at mile {mile}."
+    )
+    game.order_billboard(0, mile, 0)
+  }
+
+  for feet in [1, 9, 61] {
+    expect game.order_billboard(0, 33, feet) fails because("a billboard is 10 to 60 ft tall.")
+  }
+
+  expect game.plan_of(0) == ordered
+}
+
+test "a billboard replaces my earlier one, shares a bill with my raises, and is paid for once" {
+  var game = building_game()
+  [anns, _, unsold] = copy game.board.plots else panic("two owners get three plots")
+  game.raise(0, anns, 40)
+  game.order_billboard(0, 33, 60)
+  game.order_billboard(0, unsold, 60)
+  expect game.raise(0, anns, 41) fails because(
+    "that would bring your bill to $102, and you have $100."
+  )
+
+  day = game.close_building()
+  expect (day.road.billboard_at(33), day.road.billboard_at(unsold)) == (none, 60)
+  expect game.board.cash[0] == 4 * day.meals[0]
+
+  _ = game.close_bidding()
+  next_day = game.close_building()
+  expect next_day.road == day.road
+  expect game.board.cash[0] == 4 * (day.meals[0] + next_day.meals[0])
+}
+
+type OneOfThree = Int where 0 <= it < 3
+
+// Each owner pays $0 to $2 for a plot, and then asks for 0, 20 or 40 ft at mile 32, 33 or 34.
+test "of the billboards for a mile, only the tallest, poorest and earliest is built and billed" (
+  choices: [(OneOfThree, OneOfThree, OneOfThree); 4],
+) {
+  var game = Game(["ann", "bob", "cy", "di"], 1)
+  for seat, (dollars, _, _) in choices { game.bid(seat, game.board.plots[seat], dollars) }
+  _ = game.close_bidding()
+  for seat, (_, offset, size) in choices { game.order_billboard(seat, 32 + offset, 20 * size) }
+  cash = game.board.cash
+  day = game.close_building()
+
+  for offset in 0..3 {
+    // Sorts are stable, so the last one decides first.
+    ranked = [0, 1, 2, 3]
+      .filter(seat => choices[seat].1 == offset and choices[seat].2 > 0)
+      .sorted_by(seat => cash[seat])
+      .sorted_by(seat => -choices[seat].2)
+    if ranked.is_empty() { expect day.road.is_free(32 + offset) }
+    for place, seat in ranked {
+      spent = cash[seat] + 4 * day.meals[seat] - game.board.cash[seat]
+      if place == 0 {
+        expect spent == 20 * choices[seat].2 and day.road.billboard_at(32 + offset) == spent
+        expect day.lost_miles[seat] is none
+      } else {
+        expect spent == 0 and day.plans[seat] == Plan {} and day.lost_miles[seat] == 32 + offset
+      }
+    }
+  }
+}
+
+test "an owner whose billboard is beaten still gets their raises" {
+  var game = building_game()
+  bobs = game.board.plots[1]
+  game.raise(1, bobs, 5)
+  for seat in 0..2 { game.order_billboard(seat, 33, 40) }
+  day = game.close_building()
+  expect day.road.statue_at(bobs)?.height == 15
+  expect game.board.cash[..2] == [100 - 40 + 4 * day.meals[0], 299 - 5 + 4 * day.meals[1]]
+}

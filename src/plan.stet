@@ -1,9 +1,11 @@
 // What one owner has secretly decided to build today, and its price.
-import ./road { Height, Mile, Road, Seat, Statue, miles }
+import ./road { BillboardHeight, Height, Mile, Road, Seat, Statue, max_owners, miles }
 
 pub data Raise { mile: Mile, from: Height, to: Height } where from < to
 
-pub data Plan { raises: List<Raise> = [] }
+pub data Billboard { mile: Mile, height: BillboardHeight }
+
+pub data Plan { raises: List<Raise> = [], billboard: Billboard? = none }
 
 // A foot costs $1 up to 50 ft, $2 from there to 100 ft, and $3 above that.
 fn price_from_the_ground(height: Height) -> Int {
@@ -30,15 +32,23 @@ pub fn Raise.price(self) -> Int {
   price_from_the_ground(@to) - price_from_the_ground(@from)
 }
 
+// A billboard costs $1 a foot, however tall it is.
+pub fn Billboard.price(self) -> Int { @height }
+
 pub fn Plan.price(self) -> Int {
-  claim result == bill_for(@raises)
+  claim result == bill_for(@raises) + (@billboard?.height else 0)
   claim result >= 0
 
-  @raises.sum(raise => raise.price())
+  @raises.sum(raise => raise.price()) + (@billboard?.price() else 0)
 }
 
 // Each raise is of a different statue, which is this owner's and is as tall as the raise assumes.
+// The billboard's mile is free.
 pub spec fn fits(plan: Plan, seat: Seat, road: Road) -> Bool {
+  if plan.billboard is some(sign) and road.spots[sign.mile].roadside is not :nothing {
+    return false
+  }
+
   every i in 0..plan.raises.size {
     raise = plan.raises[i]
     road.statue_at(raise.mile) == Statue { owner: seat, height: raise.from }
@@ -46,17 +56,27 @@ pub spec fn fits(plan: Plan, seat: Seat, road: Road) -> Bool {
   }
 }
 
-// The owner's statues are just as tall as the plan asked, and nothing else has changed.
+// The owner's statues and billboard are just as tall as the plan asked, and nothing else has
+// changed.
 pub spec fn is_built(plan: Plan, seat: Seat, before: Road, after: Road) -> Bool {
   are_raised = every raise in plan.raises {
     after.statue_at(raise.mile) == Statue { owner: seat, height: raise.to }
   }
 
-  rest_is_same = every mile in 0..miles {
-    after.spots[mile] == before.spots[mile] or any raise in plan.raises { raise.mile == mile }
+  is_put_up = if plan.billboard is some(sign) {
+    after.spots[sign.mile].roadside == :billboard(sign.height)
   }
 
-  are_raised and rest_is_same
+  rest_is_same = every mile in 0..miles {
+    after.spots[mile] == before.spots[mile] or builds_at(plan, mile)
+  }
+
+  are_raised and is_put_up and rest_is_same
+}
+
+pub spec fn builds_at(plan: Plan, mile: Int) -> Bool {
+  (plan.billboard is some(sign) and sign.mile == mile)
+    or any raise in plan.raises { raise.mile == mile }
 }
 
 pub fn Plan.build(self, seat: Seat, edit road: Road) {
@@ -65,6 +85,30 @@ pub fn Plan.build(self, seat: Seat, edit road: Road) {
   claim is_built(self, seat, old road, road)
 
   for raise in @raises { road.raise(raise.mile, raise.to) }
+  if @billboard is some(sign) { road.put_up(sign.mile, sign.height) }
+}
+
+// Leaves one billboard for each mile: the tallest, then the poorest owner's, then the one in the
+// first seat. Returns the mile that each of the other owners lost.
+pub fn drop_beaten_billboards(
+  edit plans: [Plan; max_owners],
+  cash: [Int; max_owners],
+) -> [Mile?; max_owners] {
+  var lost: [Mile?; max_owners] = [none; max_owners]
+  for seat in 0..max_owners {
+    mine = plans[seat].billboard else continue
+    for rival in 0..max_owners {
+      theirs = plans[rival].billboard else continue
+      is_ahead = (-theirs.height, cash[rival], rival) < (-mine.height, cash[seat], seat)
+      if theirs.mile == mine.mile and is_ahead { lost[seat] = mine.mile }
+    }
+  }
+
+  for seat in 0..max_owners {
+    if lost[seat] is not none { plans[seat].billboard = none }
+  }
+
+  lost
 }
 
 test "each foot is priced by its own height" {

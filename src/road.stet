@@ -28,6 +28,13 @@ pub fn Statue.height_with(self, feet: Size) -> Height fails Refusal {
   Height.of(@height + feet) else fail because("the county allows nothing over {max_height} ft.")
 }
 
+pub fn billboard_height(feet: Size) -> BillboardHeight fails Refusal {
+  BillboardHeight.of(feet)
+    else fail because("a billboard is {min_billboard} to {max_billboard} ft tall.")
+}
+
+pub fn Road.is_free(self, mile: Mile) -> Bool { @spots[mile].roadside is :nothing }
+
 pub fn Road.statue_at(self, mile: Mile) -> Statue? {
   if @spots[mile].roadside is :statue(statue) { statue } else { none }
 }
@@ -132,4 +139,10 @@ pub fn Road.raise(edit self, mile: Mile, height: Height) {
   }
 
   if edit @spots[mile].roadside is :statue(statue) { statue.height = height }
+}
+
+pub fn Road.put_up(edit self, mile: Mile, height: BillboardHeight) {
+  require @is_free(mile)
+
+  @spots[mile].roadside = :billboard(height)
 }
