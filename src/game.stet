@@ -233,6 +233,7 @@ pub data Day {
   road: Road,                 // as the travelers saw it
   travelers: List<Traveler>,
   meals: [Int; max_owners],
+  cleared: List<Mile> = [],  // the next auction's plots whose billboards then came down
 
   // Where each owner's billboard lost to a rival's. Only that owner may be told.
   lost_miles: [Mile?; max_owners] = [none; max_owners],
@@ -295,7 +296,7 @@ pub fn Game.close_building(edit self) -> Day {
     @board.cash[seat] += meal_price * meals[seat] - plans[seat].price()
   }
 
-  day = Day {
+  var day = Day {
     number: @board.day,
     plans,
     road: @board.road,
@@ -309,6 +310,8 @@ pub fn Game.close_building(edit self) -> Day {
   } else {
     later = @later_plots.split_off(@board.names.size / 2)
     @board.plots = replace(edit @later_plots, later)
+    day.cleared = @board.plots.filter(plot => @board.road.billboard_at(plot) is not none)
+    for plot in day.cleared { @board.road.take_down(plot) }
     @board.travelers = scenery.travelers(edit @rng)
     @board.day += 1
     @board.phase = :bidding

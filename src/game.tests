@@ -220,3 +220,35 @@ test "an owner whose billboard is beaten still gets their raises" {
   expect day.road.statue_at(bobs)?.height == 15
   expect game.board.cash[..2] == [100 - 40 + 4 * day.meals[0], 299 - 5 + 4 * day.meals[1]]
 }
+
+test "a billboard stands until its mile is for sale, and changes no plot or traveler" (seed: Int) {
+  owners = each(2..=4)
+  var game = Game(List.filled(owners, Text("ann")), seed)
+  var plain = copy game
+
+  // The owners build on the later auctions' plots and on the first one's, in either order.
+  var sites = game.later_plots[..4 * (owners / 2)].reversed() + game.board.plots
+  if each(false, true) { sites.reverse() }
+  var standing = List<Mile>()
+  for day in 1..=last_day {
+    _ = game.close_bidding()
+    _ = plain.close_bidding()
+    for seat in game.board.seats() {
+      mile = sites.pop() else break
+      game.order_billboard(seat, mile, 10)
+      standing.push(mile)
+    }
+
+    built = game.close_building()
+    _ = plain.close_building()
+    expect standing.all(mile => built.road.billboard_at(mile) == 10)
+    for_sale = if day == last_day { List<Mile>() } else { plain.board.plots }
+    expect built.cleared == for_sale.filter(plot => standing.has(plot))
+    expect for_sale.all(plot => game.board.is_for_sale(plot))
+
+    standing.retain(mile => not for_sale.has(mile))
+    var expected = copy plain.board
+    for mile in standing { expected.road.put_up(mile, 10) }
+    expect game.board == Board { ..expected, cash: game.board.cash }
+  }
+}

@@ -116,7 +116,8 @@ pub fn sales(board: Board, sold: [Bid]) -> Text {
   lines.join("\n")
 }
 
-// The day's results, ending with the stretches of road that `reader` captured.
+// The day's results, the stretches of road that `reader` captured, and the billboards that come
+// down for the next auction.
 pub fn evening(board: Board, day: Day, reader: Seat) -> Text {
   var lines: List<Text> = ["", "=== END OF DAY {day.number} ==="]
   for seat in board.seats() {
@@ -140,6 +141,10 @@ pub fn evening(board: Board, day: Day, reader: Seat) -> Text {
     for heading in Heading.all {
       lines.push("  {heading.title}: {stretches(day.road, heading, mile)}")
     }
+  }
+
+  for mile in day.cleared.sorted() {
+    lines.push("The billboard at mile {mile} comes down, since its plot is for sale.")
   }
 
   lines.join("\n")

@@ -32,6 +32,23 @@ test "the evening report names the stretches that its reader captured" {
     """
 }
 
+test "the evening report ends with the billboards that come down, from west to east" {
+  day = Day {
+    number: 1,
+    plans: [Plan {}, Plan {}, Plan {}, Plan {}],
+    road: road_with([], []),
+    travelers: [],
+    meals: [0; 4],
+    cleared: [50, 9],
+  }
+
+  expect evening(two_owners(), day, each(0, 1)).ends_with("""
+    0 travelers left hungry.
+    The billboard at mile 9 comes down, since its plot is for sale.
+    The billboard at mile 50 comes down, since its plot is for sale.
+    """)
+}
+
 test "the auction's report gives winning bids and unsold plots" {
   board = Board { ..two_owners(), plots: [30, 9] }
   expect sales(board, [Bid { seat: 1, plot: 30, dollars: 7 }])

@@ -146,3 +146,9 @@ pub fn Road.put_up(edit self, mile: Mile, height: BillboardHeight) {
 
   @spots[mile].roadside = :billboard(height)
 }
+
+pub fn Road.take_down(edit self, mile: Mile) {
+  require @billboard_at(mile) is not none
+
+  @spots[mile].roadside = :nothing
+}
