@@ -21,6 +21,7 @@ pub type Move =
   | survey(mile: Mile, feet: Size)
   | bid(plot: Mile, dollars: Size)
   | raise(mile: Mile, feet: Size)
+  | billboard(mile: Mile, feet: Size)
   | done
 
 pub fn parse(line: [u8]) -> Command fails Refusal {
@@ -42,6 +43,8 @@ pub fn parse(line: [u8]) -> Command fails Refusal {
     ["bid", ..] => fail because("it goes: bid MILE DOLLARS")
     ["raise", mile, feet] => :move(:raise(parse_mile(mile), parse_amount(feet.trim_prefix("+"))))
     ["raise", ..] => fail because("it goes: raise MILE FEET")
+    ["billboard", mile, feet] => :move(:billboard(parse_mile(mile), parse_amount(feet)))
+    ["billboard", ..] => fail because("it goes: billboard MILE FEET")
     ["done"] => :move(:done)
     else => fail because("that isn't a command. Type: help")
   }
@@ -68,6 +71,7 @@ expect parse("join {each("robo-gus", "a\u{1b}c", "thirteenchars", "é")}") fails
 expect parse("bid 71 $40") == :move(:bid(71, 40))
 expect parse("survey 7") == :move(:survey(7, 0))
 expect parse("raise 0 +5") == :move(:raise(0, 5))
+expect parse("billboard 33 30") == :move(:billboard(33, 30))
 
 expect parse(
   "bid {each("72 1", "-1 1", "5 -1", "5 1.5", "5 99999999999999999999", "5")}"

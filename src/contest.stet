@@ -162,10 +162,19 @@ pub fn Contest.play(
     }
   }
 
+  claim before Game.order_billboard(_, builder, mile, feet) {
+    if move is :done {
+      is_robots(old @people, builder)
+    } else {
+      sits_at(old @people, client, builder) and move == :billboard(mile, feet)
+    }
+  }
+
   // Only the game's rules refuse a move, and one that isn't refused has been made.
   claim if fails {
     Game.bid failed _
       or Game.raise failed _
+      or Game.order_billboard failed _
       or survey.report failed _
       or Contest.finish_turn failed _
   }
@@ -173,8 +182,9 @@ pub fn Contest.play(
   claim if succeeds and move is :done { Contest.finish_turn(_, _, _, client, now) returned _ }
   claim if succeeds and move is :bid(_, _) { Game.bid returned _ }
   claim if succeeds and move is :raise(_, _) { Game.raise returned _ }
+  claim if succeeds and move is :billboard(_, _) { Game.order_billboard returned _ }
 
-  // A survey counts the asker's own raises.
+  // A survey counts the asker's own plan.
   claim before survey.report(_, asker, planned, _, _) {
     sits_at(old @people, client, asker) and planned == (old @game).plan_of(asker)
   }
@@ -203,6 +213,10 @@ pub fn Contest.play(
     }
     :raise(mile, feet) => {
       @game.raise(seat, mile, feet)
+      mail.send(edit tx, client, @orders(seat))
+    }
+    :billboard(mile, feet) => {
+      @game.order_billboard(seat, mile, feet)
       mail.send(edit tx, client, @orders(seat))
     }
     :done => @finish_turn(edit mail, edit tx, client, now)

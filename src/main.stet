@@ -21,6 +21,7 @@ claim never uses Game.close_building except [Contest.close_round]
 // An order comes only from a player's move, or from a robot as a round closes.
 claim never uses Game.bid except [Contest.play, Contest.close_round]
 claim never uses Game.raise except [Contest.play, Contest.close_round]
+claim never uses Game.order_billboard except [Contest.play, Contest.close_round]
 
 // A key is spelled out only as its game begins.
 claim never uses SeatKey.expose except [Contest.announce_start]

@@ -3,7 +3,7 @@ import ./auction { Bid }
 import ./board { Board, last_day, meal_price }
 import ./game { Day }
 import ./picture { mascot }
-import ./plan { Plan }
+import ./plan { Billboard, Plan }
 import ./road { Mile, Road, Seat, miles }
 import ./traffic { Heading, Traveler }
 
@@ -101,8 +101,12 @@ pub fn orders(bids: [Bid], plan: Plan) -> Text {
     parts.push("mile {raise.mile} up to {raise.to} ft for ${raise.price()}")
   }
 
+  if plan.billboard is some(sign) { parts.push("{describe(sign)} for ${sign.price()}") }
+
   "Your secret orders: {if parts.is_empty() { "none" } else { parts.join(", ") }}."
 }
+
+fn describe(sign: Billboard) -> Text { "a {sign.height} ft billboard at mile {sign.mile}" }
 
 pub fn sales(board: Board, sold: [Bid]) -> Text {
   var lines: List<Text> = ["", "=== SOLD ==="]
@@ -125,6 +129,15 @@ pub fn evening(board: Board, day: Day, reader: Seat) -> Text {
       statue = "the {mascot(seat).name} at mile {raise.mile}"
       lines.push("{board.names[seat]} raised {statue} from {raise.from} to {raise.to} ft.")
     }
+  }
+
+  for seat in board.seats() {
+    sign = day.plans[seat].billboard else continue
+    lines.push("{board.names[seat]} put up {describe(sign)}.")
+  }
+
+  if day.lost_miles[reader] is some(mile) {
+    lines.push("Your billboard at mile {mile} wasn't built, since a rival's took the spot.")
   }
 
   for seat in board.seats() {

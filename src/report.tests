@@ -32,6 +32,32 @@ test "the evening report names the stretches that its reader captured" {
     """
 }
 
+test "new billboards are reported after all the raises, in the order of joining" {
+  day = Day {
+    number: 1,
+    plans: [
+      Plan { billboard: Billboard { mile: 60, height: 10 } },
+      Plan {
+        raises: [Raise { mile: 20, from: 10, to: 11 }],
+        billboard: Billboard { mile: 3, height: 60 },
+      },
+      Plan {},
+      Plan {},
+    ],
+    road: road_with([], []),
+    travelers: [],
+    meals: [0; 4],
+  }
+
+  expect evening(two_owners(), day, 1).contains("""
+    bob raised the pumpkin at mile 20 from 10 to 11 ft.
+    ann put up a 10 ft billboard at mile 60.
+    bob put up a 60 ft billboard at mile 3.
+    ann sold 0 meals for $0, and spent $10 on building.
+    bob sold 0 meals for $0, and spent $61 on building.
+    """)
+}
+
 test "the evening report ends with the billboards that come down, from west to east" {
   day = Day {
     number: 1,

@@ -21,6 +21,8 @@ pub fn report(board: Board, seat: Seat, plan: Plan, mile: Mile, feet: Size) -> T
     if raise.mile != mile { site.raise(raise.mile, raise.to) }
   }
 
+  if plan.billboard is some(sign) { site.put_up(sign.mile, sign.height) }
+
   height = statue.height_with(feet)
   table = price_table(board, site, mile, statue)
   site.raise(mile, height)

@@ -31,6 +31,21 @@ test "a survey counts my other raises, and replaces this statue's" {
   expect report(site, 0, planned, 20, 0).contains("ann would sell 0 meals today")
 }
 
+test "a survey counts my ordered billboard, in its picture and its table" (site: Mile) {
+  var game = Game(["ann", "bob"], 1)
+  game.bid(0, 20, 1)
+  game.bid(1, 45, 1)
+  _ = game.close_bidding()
+  if game.board.road.is_free(site) { game.order_billboard(0, site, 60) }
+  forecast = report(game.board, 0, game.plan_of(0), 20, 0)
+  day = game.close_building()
+
+  expect forecast.contains("ann would sell {day.meals[0]} meals today")
+  expect forecast.contains(picture.visibility(day.road, 20))
+  expect forecast.contains(picture.territory(day.road))
+  expect forecast.lines().last()?.words().get(1) == "{day.meals[0]}"
+}
+
 test "only a statue or a plot for sale can be surveyed, and only to a legal height" {
   opening = Game(["ann", "bob"], 1).board
   expect report(opening, 1, Plan {}, 20, 0).starts_with("With a 10 ft pumpkin at mile 20")
