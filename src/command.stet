@@ -19,6 +19,7 @@ pub type Command =
 pub type Move =
   | look
   | survey(mile: Mile, feet: Size)
+  | scout(feet: Size)
   | bid(plot: Mile, dollars: Size)
   | raise(mile: Mile, feet: Size)
   | billboard(mile: Mile, feet: Size)
@@ -39,6 +40,8 @@ pub fn parse(line: [u8]) -> Command fails Refusal {
     ["survey", mile] => :move(:survey(parse_mile(mile), 0))
     ["survey", mile, feet] => :move(:survey(parse_mile(mile), parse_amount(feet.trim_prefix("+"))))
     ["survey", ..] => fail because("it goes: survey MILE, or survey MILE FEET")
+    ["scout", feet] => :move(:scout(parse_amount(feet)))
+    ["scout", ..] => fail because("it goes: scout FEET")
     ["bid", plot, dollars] => :move(:bid(parse_mile(plot), parse_amount(dollars.trim_prefix("$"))))
     ["bid", ..] => fail because("it goes: bid MILE DOLLARS")
     ["raise", mile, feet] => :move(:raise(parse_mile(mile), parse_amount(feet.trim_prefix("+"))))

@@ -176,6 +176,7 @@ pub fn Contest.play(
       or Game.raise failed _
       or Game.order_billboard failed _
       or survey.report failed _
+      or survey.scout failed _
       or Contest.finish_turn failed _
   }
 
@@ -184,8 +185,12 @@ pub fn Contest.play(
   claim if succeeds and move is :raise(_, _) { Game.raise returned _ }
   claim if succeeds and move is :billboard(_, _) { Game.order_billboard returned _ }
 
-  // A survey counts the asker's own plan.
+  // A survey or a scout counts the asker's own plan.
   claim before survey.report(_, asker, planned, _, _) {
+    sits_at(old @people, client, asker) and planned == (old @game).plan_of(asker)
+  }
+
+  claim before survey.scout(_, asker, planned, _) {
     sits_at(old @people, client, asker) and planned == (old @game).plan_of(asker)
   }
 
@@ -206,6 +211,9 @@ pub fn Contest.play(
     :look => mail.send(edit tx, client, @briefing(seat))
     :survey(mile, feet) => {
       mail.send(edit tx, client, survey.report(@game.board, seat, @game.plan_of(seat), mile, feet))
+    }
+    :scout(feet) => {
+      mail.send(edit tx, client, survey.scout(@game.board, seat, @game.plan_of(seat), feet))
     }
     :bid(plot, dollars) => {
       @game.bid(seat, plot, dollars)

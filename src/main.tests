@@ -620,6 +620,7 @@ test "a secret billboard goes up with the raises, and hides a statue until it's 
   with_server(() => {
     _ = start_building()
     _ = send("ann", "raise 20 30\n")
+    expect send("bob", "scout 30\n") == "No 30 ft billboard would win you a meal today.\n"
     expect send("bob", "billboard 33 30\n")
       == "Your secret orders: a 30 ft billboard at mile 33 for $30.\n"
     expect receive("ann") == ""
@@ -644,6 +645,36 @@ test "a secret billboard goes up with the raises, and hides a statue until it's 
     (second, _) = finish_round()
     (anns, bobs) = if is_raised_again { (77, 86) } else { (65, 98) }
     expect second.contains("ann sold {anns} meals") and second.contains("bob sold {bobs} meals")
+  })
+}
+
+test "a scout finds the best miles for a billboard, and leaves out the one that I've ordered"
+    with scenarios {
+  with_server(() => {
+    _ = start_building()
+    _ = send("ann", "raise 20 30\n")
+    _ = finish_round()
+    expect send("bob", "scout 30\n") == "Sorry, building starts after the auction.\n"
+
+    _ = finish_round()
+    expect send("bob", "scout 30\n")
+      == [32, 33, 34, 35, 54].map(mile => "Mile {mile}: 12 more meals today, for $48.\n").join("")
+    found = """
+      Mile 54: 12 more meals today, for $48.
+      Mile 33: 6 more meals today, for $24.
+      Mile 34: 6 more meals today, for $24.\n
+      """
+    expect send("bob", "scout 20\n") == found
+    expect send("bob", "survey 45\n").contains("bob would sell 86 meals")
+    _ = send("bob", "billboard 54 20\n")
+    expect send("bob", "scout 20\n") == found
+    for feet in [0, 9, 61] {
+      expect send("bob", "scout {feet}\n") == "Sorry, a billboard is 10 to 60 ft tall.\n"
+    }
+
+    expect send("bob", "scout\n") == "Sorry, it goes: scout FEET\n"
+    expect send("bob", "survey 45\n").contains("bob would sell 98 meals")
+    expect receive("ann") == ""
   })
 }
 
@@ -745,7 +776,10 @@ test "no rival ever learns of my billboard if it loses, whichever seat is mine" 
     expect send("busy{me}", "billboard 33 59\n").ends_with("for $59.\n")
     for room in ["busy", "idle"] { _ = send("{room}{me}", "done\n") }
     for seat in rivals {
-      _ = send_in_both(seat, "look\nsurvey 20 30\nbillboard 33 0\nbillboard 33 60\ndone\n")
+      _ = send_in_both(
+        seat,
+        "look\nsurvey 20 30\nscout 60\nbillboard 33 0\nbillboard 33 60\ndone\n",
+      )
     }
 
     for seat in rivals {

@@ -1,4 +1,5 @@
-// Answers "what if?" for a plot or a statue, from the board and the asker's own plan alone.
+// Answers "what if?" for a plot, a statue or a billboard, from the board and the asker's own plan
+// alone.
 import ./board { Board, meal_price }
 import ./picture
 import ./plan { Plan, Raise }
@@ -7,6 +8,7 @@ import ./road { Height, Mile, Road, Seat, Statue, first_height, max_height, mile
 import ./traffic
 
 const table_step = 10
+const max_scouted = 5
 
 // Shows the statue at `mile` with `feet` more. On a plot that's for sale, it's a new one of
 // `seat`'s.
@@ -58,3 +60,33 @@ fn price(mile: Mile, from: Height, to: Height) -> Int {
 }
 
 fn cell(text: Str) -> Text { text.pad_start(5) }
+
+// Lists the miles where a billboard this tall would win `seat` the most meals today, in place of
+// any that's in `plan`.
+pub fn scout(board: Board, seat: Seat, plan: Plan, feet: Size) -> Text fails Refusal {
+  board.refuse_unless_building()
+  height = road.billboard_height(feet)
+  var site = copy board.road
+  for raise in plan.raises { site.raise(raise.mile, raise.to) }
+
+  without = traffic.drive(site, board.travelers)[seat]
+  var gains = List<(Mile, Int)>()
+  for mile in 0..miles {
+    if not site.is_free(mile) { continue }
+    site.put_up(mile, height)
+    gain = traffic.drive(site, board.travelers)[seat] - without
+    site.take_down(mile)
+    if gain > 0 { gains.push((mile, gain)) }
+  }
+
+  if gains.is_empty() {
+    return "No {height} ft billboard would win you a meal today."
+  }
+
+  gains.sort_by(((mile, gain)) => (-gain, mile))
+  gains.first_items(max_scouted)
+    .map(((mile, gain)) => {
+      "Mile {mile}: {gain.with_noun("more meal", "more meals")} today, for ${gain * meal_price}."
+    })
+    .join("\n")
+}

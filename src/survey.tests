@@ -56,3 +56,47 @@ test "only a statue or a plot for sale can be surveyed, and only to a legal heig
     "the county allows nothing over 150 ft."
   )
 }
+
+test "a scout counts one meal as one, and finds nothing for an owner with no diner" {
+  var site = Game(["ann", "bob", "cy"], 1).board
+  site.phase = :building
+  site.road = samples.road_with([], [(2, 1, 10), (3, 0, 150)])
+  site.travelers = [traffic.Traveler { heading: :east, hungry_at: 0 }]
+  expect scout(site, 0, Plan {}, 10) == "Mile 1: 1 more meal today, for $4."
+  expect scout(site, 2, Plan {}, 10) == "No 10 ft billboard would win you a meal today."
+}
+
+// The meals that the second owner sells today, if this is their billboard and no rival builds.
+fn meals_with(take game: Game, mile: Mile, feet: Size) -> Int fails Refusal {
+  game.order_billboard(1, mile, feet)
+  game.close_building().meals[1]
+}
+
+test "a scout lists the five best of what playing out the day for each mile brings" {
+  var game = Game(["ann", "bob", "cy", "di"], each(0..6))
+  for seat in 0..4 { game.bid(seat, game.board.plots[seat], 1) }
+  _ = game.close_bidding()
+  game.raise(1, game.board.plots[1], each(0, 70))
+  feet = each(10, 35, 60)
+
+  without = meals_with(game, 0, 0)
+  gains =
+    List.filled_by(miles, mile => (meals_with(game, mile, feet) catch _ { without }) - without)
+  var expected = List<Text>()
+  for gain in reverse 1..=200 {
+    for mile in 0..miles {
+      if gains[mile] == gain and expected.size < 5 {
+        meals = if gain == 1 { "meal" } else { "meals" }
+        expected.push("Mile {mile}: {gain} more {meals} today, for ${4 * gain}.")
+      }
+    }
+  }
+
+  if expected.is_empty() {
+    expected.push("No {feet} ft billboard would win you a meal today.")
+  }
+
+  // An order at the best mile makes no difference.
+  game.order_billboard(1, gains.find_max_by(gain => gain) else panic("there are miles"), 60)
+  expect scout(game.board, 1, game.plan_of(1), feet) == expected.join("\n")
+}
