@@ -28,7 +28,7 @@ None.
 - `billboard MILE 0` cancels an order for that mile. For any other mile, even one that isn't free, it changes nothing and shows your orders.
 - A billboard comes down, with no refund, when its mile comes up for sale, even if it went up the day before. Everyone is told after that day's report, from west to east. As with a report, someone who's away isn't told later.
 - `scout` lists up to five miles, best first and westernmost first among equals. It counts your ordered raises but not your ordered billboard, and doesn't ask whether you can pay. `survey` counts both.
-- A robot chooses its raises first, and then the billboard that pays best out of the cash left, if any pays.
+- A robot chooses its raises first, and then a billboard out of the cash left, if it finds one that pays. It doesn't know which plots are still to come, so it can lose one to an auction.
 - The board's list of billboards and each owner's line break after the last comma that fits in 80 columns, and the rest is indented by four spaces.
 - An owner's captured stretches are the miles where a traveler who gets hungry there ends up at their diner.
 - The first auction has one plot more than there are owners. Later ones have one plot, or two with four owners. An unsold plot isn't offered again.

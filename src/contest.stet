@@ -372,6 +372,7 @@ fn Contest.close_round(edit self, edit mail: Mail, edit tx: Tx, now: MonotonicTi
   // No robot plays for a person, even one who has left.
   claim before Game.bid(_, bidder, _, _) { is_robots(old @people, bidder) }
   claim before Game.raise(_, builder, _, _) { is_robots(old @people, builder) }
+  claim before Game.order_billboard(_, builder, _, _) { is_robots(old @people, builder) }
 
   // Nothing here looks up anyone's orders, or closes a copy of the game to see how they'd turn out.
   claim never uses Game.bids_of
@@ -410,8 +411,10 @@ fn Contest.play_robot(edit self, seat: Seat) {
     if @game.board.phase is :bidding {
       for bid in robot.bids(@game.board, seat) { @game.bid(seat, bid.plot, bid.dollars) }
     } else {
-      for raise in robot.raises(@game.board, seat) {
-        @game.raise(seat, raise.mile, raise.to - raise.from)
+      raises = robot.raises(@game.board, seat)
+      for raise in raises { @game.raise(seat, raise.mile, raise.to - raise.from) }
+      if robot.billboard(@game.board, seat, raises) is some(sign) {
+        @game.order_billboard(seat, sign.mile, sign.height)
       }
     }
   } catch refused {

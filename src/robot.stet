@@ -1,11 +1,12 @@
 // A computer rival. It sees only the Board, as a person does, and assumes that nobody else builds.
 import ./auction { Bid }
 import ./board { Board, last_day, meal_price }
-import ./plan { Raise }
-import ./road { Mile, Road, Seat, Statue, first_height, max_height, miles }
+import ./plan { Billboard, Raise }
+import ./road { BillboardHeight, Mile, Road, Seat, Statue, first_height, max_height, miles }
 import ./traffic { Heading, Traveler }
 
 const raise_step = 10
+const billboard_heights: List<BillboardHeight> = [10, 20, 30, 40, 50, 60]
 
 // What a road would earn this owner from today to the end. Today's traffic is known, and on later
 // days someone gets hungry at each mile about as often as at any other.
@@ -68,4 +69,28 @@ fn best_raise(board: Board, road: Road, seat: Seat, mile: Mile, cash: Int) -> Ra
   }
 
   best
+}
+
+// Finds the mile for the tallest billboard that's affordable after `raised`, and then the height
+// that pays best there, if any does. Trying every height at every mile would hold up the server.
+pub fn billboard(board: Board, seat: Seat, raised: [Raise]) -> Billboard? {
+  var road = copy board.road
+  for raise in raised { road.raise(raise.mile, raise.to) }
+  cash = board.cash[seat] - raised.sum(raise => raise.price())
+  affordable = billboard_heights.filter(height => Billboard { mile: 0, height }.price() <= cash)
+  tallest = try affordable.last()
+
+  sites = List
+    .filled_by(miles, mile => Billboard { mile, height: tallest })
+    .filter(sign => road.is_free(sign.mile))
+  site = try sites.max_by(sign => net_earnings(board, road, seat, sign))
+  signs = affordable.map(height => Billboard { ..site, height })
+  best = try signs.max_by(sign => net_earnings(board, road, seat, sign))
+  if net_earnings(board, road, seat, best) > earnings(board, road, seat) { best } else { none }
+}
+
+fn net_earnings(board: Board, road: Road, seat: Seat, sign: Billboard) -> Int {
+  var trial = copy road
+  trial.put_up(sign.mile, sign.height)
+  earnings(board, trial, seat) - sign.price()
 }

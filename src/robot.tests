@@ -17,6 +17,33 @@ test "a robot builds just enough to be seen over a hill, if it can pay and the t
   expect raises(board, 1) == []
 }
 
+test "a robot hides a rival with the shortest billboard that does it, if it can pay and it pays" {
+  // From mile 0, the line to the rival's tip passes 15 ft over the hill that hides the robot's.
+  var board = Game(["ann", "bob"], 1).board
+  board.road = road_with([(1, 10)], [(3, 1, 10), (7, 0, 145), (60, 1, 10)])
+  board.day = last_day
+  board.travelers = List.filled(6, Traveler { heading: :east, hungry_at: 0 })
+  board.cash[1] = each(20, 300)
+  expect billboard(board, 1, []) == Billboard { mile: 1, height: 20 }
+
+  var poorer = copy board
+  poorer.cash[1] = 20
+  expect billboard(poorer, 1, [Raise { mile: 60, from: 10, to: 11 }]) is none
+
+  board.travelers.truncate(5)
+  expect billboard(board, 1, []) is none
+}
+
+fn give_building_orders(edit game: Game) {
+  for seat in game.board.seats() {
+    raised = raises(game.board, seat)
+    for raise in raised { game.raise(seat, raise.mile, raise.to - raise.from) }
+    if billboard(game.board, seat, raised) is some(sign) {
+      game.order_billboard(seat, sign.mile, sign.height)
+    }
+  }
+}
+
 test "the game accepts every order that robots give, and they all open a diner" {
   var game = Game(List.filled(each(2..=4), Text("robot")), each(0..8))
   for _ in 0..last_day {
@@ -25,10 +52,7 @@ test "the game accepts every order that robots give, and they all open a diner" 
     }
 
     _ = game.close_bidding()
-    for seat in game.board.seats() {
-      for raise in raises(game.board, seat) { game.raise(seat, raise.mile, raise.to - raise.from) }
-    }
-
+    give_building_orders(edit game)
     expect game.close_building().meals.sum() <= 200
   }
 
@@ -46,10 +70,7 @@ test "on any hills, and however little cash is left, a robot's orders are accept
   game.bid(0, game.board.plots[0], 300 - Int(first_bid))
   _ = game.close_bidding()
   for day in 1..=last_day {
-    for seat in game.board.seats() {
-      for raise in raises(game.board, seat) { game.raise(seat, raise.mile, raise.to - raise.from) }
-    }
-
+    give_building_orders(edit game)
     _ = game.close_building()
     if day == last_day { break }
     for seat in game.board.seats() {

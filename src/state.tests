@@ -37,6 +37,25 @@ test "a game that ends as its last player quits doesn't push out a deserted one"
   expect state.contests.has(ContestId(1))
 }
 
+test "on twenty seeds, three robots play to the end, and put up billboards" {
+  var billboards = 0
+  for seed in 0..20 {
+    var state = State { fixed_seed: seed }, tx = Tx.for_test(), transcript = ""
+    ann = state.connect(edit tx)
+    for line in ["join ann", "robot", "robot", "robot"] { state.run_line(ann, line) }
+    for _ in 0..10 {
+      state.run_line(ann, "done")
+      transcript.add(state.mail.collect(ann).text)
+    }
+
+    expect transcript.contains("=== GAME OVER ===")
+    billboards += transcript.lines()
+      .count(line => line.starts_with("robo-") and line.contains(" put up a "))
+  }
+
+  expect billboards > 0
+}
+
 type OneOfThree = Int where 0 <= it < 3
 
 type Action =
@@ -46,6 +65,8 @@ type Action =
   | start
   | bid(u8)
   | raise(u8)
+  | billboard(mile: u8, feet: u8)
+  | scout(u8)
   | done
   | drop
   | quit
@@ -66,6 +87,8 @@ fn State.act(edit self, edit clients: List<ClientId>, who: OneOfThree, action: A
     :start => @run_line(client, "start")
     :bid(dollars) => @run_line(client, "bid 20 {dollars}")
     :raise(feet) => @run_line(client, "raise 20 {feet}")
+    :billboard(mile, feet) => @run_line(client, "billboard {mile % 73} {feet % 62}")
+    :scout(feet) => @run_line(client, "scout {feet % 62}")
     :done => @run_line(client, "done")
     :drop => {
       @disconnect(edit tx, client)
