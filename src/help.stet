@@ -1,6 +1,6 @@
 // The fixed texts that teach the game.
 import ./board { last_day, meal_price, starting_cash }
-import ./road { first_height, max_height }
+import ./road { first_height, max_billboard, max_height, min_billboard }
 
 pub const welcome: Text = """
   THE BIGGER LOBSTER
@@ -16,7 +16,10 @@ pub const rules: Text = """
      only if you win, and you win one plot a day at most. It comes with a diner
      and a {first_height} ft statue.
   2. Building, also in secret. A foot costs $1 up to 50 ft, $2 up to 100 ft,
-     and $3 up to the limit of {max_height} ft.
+     and $3 up to the limit of {max_height} ft. You can also put up one billboard a day
+     on a free mile, {min_billboard} to {max_billboard} ft tall at $1 a foot. It blocks the view of
+     every statue, yours too, and comes down if its mile comes up for sale. Of
+     several for one mile, only the tallest goes up and is paid for.
   3. Traffic. A traveler who gets hungry drives on until the tip of a statue
      comes into view ahead, and buys one ${meal_price} meal there. If two appear together,
      the nearer wins. So a statue that shows over a hill can lure travelers
@@ -35,8 +38,10 @@ pub const rules: Text = """
     start                begin, with 2 to 4 owners
     look                 draw the highway
     survey MILE [FEET]   see what a plot or a taller statue would capture
+    scout FEET           find the miles where a billboard would win you meals
     bid MILE DOLLARS     bid in secret; bid again to change it, or 0 to withdraw
     raise MILE FEET      add height in secret; say it again to change it
+    billboard MILE FEET  order a billboard in secret, or cancel it with 0 feet
     done                 finish your turn
     rejoin KEY           take your seat again after being cut off or quitting
     help                 show this

@@ -86,7 +86,7 @@ fn next_step(board: Board) -> Text {
       advice = if board.plots.size > 1 { " Bid on several: you'll win one at most." } else { "" }
       "For sale ($): {plots}.{advice}\nType: survey MILE, bid MILE DOLLARS, done"
     }
-    :building => "Type: survey MILE FEET, raise MILE FEET, done"
+    :building => "Type: survey MILE FEET, raise MILE FEET, scout FEET, billboard MILE FEET, done"
     :over => {
       winners = board.leaders().map(seat => board.names[seat])
       "{winners.join(" and ")} {if winners.size == 1 { "wins" } else { "share the win" }}!"

@@ -88,6 +88,11 @@ test "the richest owner wins, and a tie is shared" {
   expect overview(board).ends_with("(P) bob has $301: 20 ft at mile 5, 10 ft at mile 9.\nbob wins!")
 }
 
+test "the building round's prompt names all of its commands" {
+  expect overview(Board { ..two_owners(), phase: :building })
+    .ends_with("\nType: survey MILE FEET, raise MILE FEET, scout FEET, billboard MILE FEET, done")
+}
+
 test "the board lists the billboards from west to east, above the owners" {
   var board = two_owners()
   expect overview(board)
