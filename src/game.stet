@@ -165,7 +165,8 @@ pub fn Game.raise(edit self, seat: Seat, mile: Mile, feet: Size) fails Refusal {
     if is_replaced { raise.to == raise.from + feet } else { (old @plans)[seat].raises.has(raise) }
   }
 
-  // The orders for the owner's other statues stay.
+  // The owner's orders for other statues and a billboard stay.
+  claim @plans[seat].billboard == (old @plans)[seat].billboard
   claim every raise in (old @plans)[seat].raises {
     raise.mile == mile or @plans[seat].raises.has(raise)
   }
@@ -194,6 +195,23 @@ spec fn may_raise(board: Board, ordered: Plan, seat: Seat, mile: Mile, feet: Siz
 // Replaces the owner's earlier billboard, if any. One of 0 feet only cancels an order for this
 // mile.
 pub fn Game.order_billboard(edit self, seat: Seat, mile: Mile, feet: Size) fails Refusal {
+  // The order shows nowhere, and whether it's accepted doesn't depend on anyone else's.
+  claim identical(self, Game { ..old self, plans: @plans })
+  claim every other in 0..max_owners { other == seat or @plans[other] == (old @plans)[other] }
+  claim succeeds == may_order_billboard(@board, (old @plans)[seat], seat, mile, feet)
+  claim if fails { @plans == old @plans }
+
+  // The owner's raises stay, and the billboard is the one that they last asked for.
+  claim @plans[seat].raises == (old @plans)[seat].raises
+  claim if succeeds and feet > 0 {
+    @plans[seat].billboard is some(sign) and sign.mile == mile and sign.height == feet
+  }
+
+  claim if succeeds and feet == 0 {
+    earlier = (old @plans)[seat].billboard
+    @plans[seat].billboard == if earlier?.mile == mile { none } else { earlier }
+  }
+
   @board.refuse_unless_building()
   var draft = @plans[seat]
   if feet > 0 {
@@ -204,6 +222,18 @@ pub fn Game.order_billboard(edit self, seat: Seat, mile: Mile, feet: Size) fails
   }
 
   @adopt(seat, draft)
+}
+
+spec fn may_order_billboard(
+  board: Board,
+  ordered: Plan,
+  seat: Seat,
+  mile: Mile,
+  feet: Size,
+) -> Bool {
+  is_legal = 10 <= feet <= 60 and board.road.spots[mile].roadside is :nothing
+  is_affordable = plan.bill_for(ordered.raises) + feet <= board.cash[seat]
+  board.phase is :building and (feet == 0 or (is_legal and is_affordable))
 }
 
 fn Game.adopt(edit self, seat: Seat, take draft: Plan) fails Refusal {
@@ -243,40 +273,70 @@ pub data Day {
 pub fn Game.close_building(edit self) -> Day {
   require @board.phase is :building
 
-  // An owner pays for their own plan, and is paid for each traveler who chose one of their statues.
+  // Everything that was ordered goes ahead, but for the billboards that a rival's beats.
+  claim plan.are_decided(old @plans, (old @board).cash, result.plans, result.lost_miles)
+
+  // An owner pays for just that, and is paid for each traveler who chose one of their statues.
   claim every seat in 0..max_owners {
     customers = (old @board).travelers.count(each => traffic.eats_with(result.road, each, seat))
     @board.cash[seat]
-      == (old @board).cash[seat] - (old @plans)[seat].price() + meal_price * customers
+      == (old @board).cash[seat] - result.plans[seat].price() + meal_price * customers
   }
 
-  // Every raise that's paid for is standing before the travelers come.
-  claim result.road == @board.road
+  // Every raise and billboard that's paid for is standing before the travelers come.
   claim every seat in 0..max_owners {
     every raise in (old @plans)[seat].raises {
-      @board.road.statue_at(raise.mile) == Statue { owner: seat, height: raise.to }
+      result.road.statue_at(raise.mile) == Statue { owner: seat, height: raise.to }
     }
   }
 
-  // Nothing else beside the road changes.
-  claim has_same_hills((old @board).road, @board.road)
-  claim every mile in 0..miles {
-    @board.road.spots[mile] == (old @board).road.spots[mile] or is_ordered(old @plans, mile)
+  claim every seat in 0..max_owners {
+    if result.plans[seat].billboard is some(sign) {
+      result.road.spots[sign.mile].roadside == :billboard(sign.height)
+    }
   }
 
-  // Whatever is built today, a statue only goes out of view behind another one that was raised.
+  // A billboard never replaces anything, and each new one is on exactly one owner's bill.
+  claim every mile in 0..miles {
+    match (old @board).road.spots[mile].roadside {
+      :billboard(height) => result.road.spots[mile].roadside == :billboard(height)
+      :statue(statue) => result.road.statue_at(mile)?.owner == statue.owner
+      :nothing => true
+    }
+  }
+
+  claim every mile in 0..miles {
+    is_new = (old @board).road.is_free(mile) and not result.road.is_free(mile)
+    payers = result.plans.count(each => each.billboard?.mile == mile)
+    payers == if is_new { 1 } else { 0 }
+  }
+
+  // Nothing else beside the road changes.
+  claim has_same_hills((old @board).road, result.road)
+  claim every mile in 0..miles {
+    result.road.spots[mile] == (old @board).road.spots[mile] or is_ordered(result.plans, mile)
+  }
+
+  // After the traffic, only the billboards on the next auction's plots come down.
+  claim if @board.phase is :over {
+    @board.road == result.road and result.cleared.is_empty()
+  } else {
+    road.is_cleared(result.road, @board.road, @board.plots, result.cleared)
+  }
+
+  // Whatever is built today, a statue only goes out of view behind a raise or a new billboard.
   claim every from in 0..miles {
     every to in 0..miles {
       is_lost =
-        road.is_in_view((old @board).road, from, to) and not road.is_in_view(@board.road, from, to)
+        road.is_in_view((old @board).road, from, to) and not road.is_in_view(result.road, from, to)
       if is_lost {
-        any mile in min(from, to) + 1..max(from, to) { is_ordered(old @plans, mile) }
+        any mile in min(from, to) + 1..max(from, to) { is_ordered(result.plans, mile) }
       }
     }
   }
 
-  // The day's record has the orders that were billed and the meals that were paid for.
-  claim result.number == (old @board).day and result.plans == old @plans
+  // The day's record has the meals that were paid for.
+  claim result.number == (old @board).day
   claim result.travelers == (old @board).travelers
   claim result.meals == traffic.drive(result.road, result.travelers)
 
@@ -310,8 +370,7 @@ pub fn Game.close_building(edit self) -> Day {
   } else {
     later = @later_plots.split_off(@board.names.size / 2)
     @board.plots = replace(edit @later_plots, later)
-    day.cleared = @board.plots.filter(plot => @board.road.billboard_at(plot) is not none)
-    for plot in day.cleared { @board.road.take_down(plot) }
+    day.cleared = @board.road.clear(@board.plots)
     @board.travelers = scenery.travelers(edit @rng)
     @board.day += 1
     @board.phase = :bidding

@@ -94,6 +94,18 @@ pub fn drop_beaten_billboards(
   edit plans: [Plan; max_owners],
   cash: [Int; max_owners],
 ) -> [Mile?; max_owners] {
+  claim are_decided(old plans, cash, plans, result)
+
+  // No mile gets two billboards, and each that was asked for gets one.
+  claim every seat in 0..max_owners {
+    every rival in 0..seat { not share_a_mile(plans[seat], plans[rival]) }
+  }
+
+  claim every seat in 0..max_owners {
+    (old plans)[seat].billboard is none
+      or any winner in 0..max_owners { share_a_mile((old plans)[seat], plans[winner]) }
+  }
+
   var lost: [Mile?; max_owners] = [none; max_owners]
   for seat in 0..max_owners {
     mine = plans[seat].billboard else continue
@@ -109,6 +121,37 @@ pub fn drop_beaten_billboards(
   }
 
   lost
+}
+
+spec fn share_a_mile(a: Plan, b: Plan) -> Bool {
+  a.billboard is some(first) and b.billboard is some(second) and first.mile == second.mile
+}
+
+spec fn is_beaten(plans: [Plan; max_owners], cash: [Int; max_owners], seat: Seat) -> Bool {
+  mine = plans[seat].billboard else return false
+  any rival in 0..max_owners {
+    wins_a_tie = cash[rival] < cash[seat] or (cash[rival] == cash[seat] and rival < seat)
+    plans[rival].billboard is some(theirs)
+      and theirs.mile == mine.mile
+      and (theirs.height > mine.height or (theirs.height == mine.height and wins_a_tie))
+  }
+}
+
+// Each plan is kept as it was ordered, but for a beaten billboard, whose mile is in `lost`.
+pub spec fn are_decided(
+  ordered: [Plan; max_owners],
+  cash: [Int; max_owners],
+  kept: [Plan; max_owners],
+  lost: [Mile?; max_owners],
+) -> Bool {
+  every seat in 0..max_owners {
+    kept[seat].raises == ordered[seat].raises
+      and if is_beaten(ordered, cash, seat) {
+        kept[seat].billboard is none and lost[seat] == ordered[seat].billboard?.mile
+      } else {
+        kept[seat].billboard == ordered[seat].billboard and lost[seat] is none
+      }
+  }
 }
 
 test "each foot is priced by its own height" {

@@ -99,6 +99,24 @@ pub proof fn walls_are_opaque(road: Road, from: Mile, wall: Mile, to: Mile) {
   claim not road.can_see(from, to)
 }
 
+// Nobody sees through a billboard: the line from their eye to the tip passes over its top.
+pub proof fn billboards_are_opaque(
+  road: Road,
+  from: Mile,
+  sign: Mile,
+  to: Mile,
+  feet: BillboardHeight,
+) {
+  require road.spots[sign].roadside == :billboard(feet) and is_between(sign, from, to)
+  require road.can_see(from, to)
+
+  claim {
+    eye = road.spots[from].ground + eye_height
+    top = road.spots[sign].ground + feet
+    (top - eye) * (to - from).abs() < (top_of(road.spots[to]) - eye) * (sign - from).abs()
+  }
+}
+
 // `after` is `before`, but for the statue at `mile`, which is at least as tall as it was.
 pub spec fn is_raised(before: Road, after: Road, mile: Mile) -> Bool {
   before.spots[mile].roadside is :statue(was)
@@ -147,8 +165,29 @@ pub fn Road.put_up(edit self, mile: Mile, height: BillboardHeight) {
   @spots[mile].roadside = :billboard(height)
 }
 
-pub fn Road.take_down(edit self, mile: Mile) {
-  require @billboard_at(mile) is not none
+// Takes down any billboards on `plots`, and returns their miles.
+pub fn Road.clear(edit self, plots: [Mile]) -> List<Mile> {
+  claim is_cleared(old self, self, plots, result)
 
-  @spots[mile].roadside = :nothing
+  cleared = plots.filter(plot => @billboard_at(plot) is not none)
+  for at, plot in cleared {
+    invariant every mile in 0..miles {
+      was = (old self).spots[mile]
+      @spots[mile] == if cleared[..at].has(mile) { Spot { ground: was.ground } } else { was }
+    }
+
+    @spots[plot].roadside = :nothing
+  }
+
+  cleared
+}
+
+// The billboards on `plots` are gone, `cleared` lists just those, and nothing else has changed.
+pub spec fn is_cleared(before: Road, after: Road, plots: [Mile], cleared: [Mile]) -> Bool {
+  every mile in 0..miles {
+    was = before.spots[mile]
+    comes_down = plots.has(mile) and was.roadside is :billboard(_)
+    cleared.has(mile) == comes_down
+      and after.spots[mile] == if comes_down { Spot { ground: was.ground } } else { was }
+  }
 }

@@ -46,6 +46,17 @@ pub fn a_raise_tells_nothing(
   tells_nothing(trial, :moves(client, :raise(mile, feet)))
 }
 
+pub fn a_billboard_tells_nothing(
+  trial: Trial,
+  client: ClientId,
+  mile: Mile,
+  feet: Size,
+) -> ProofOnly<Bool> fails nothing {
+  claim result
+
+  tells_nothing(trial, :moves(client, :billboard(mile, feet)))
+}
+
 pub fn done_tells_nothing(trial: Trial, client: ClientId) -> ProofOnly<Bool> fails nothing {
   claim result
 
@@ -56,7 +67,7 @@ pub fn other_moves_tell_nothing(trial: Trial, client: ClientId, move: Move) -> P
     fails nothing {
   claim result
 
-  if move is :bid(_, _) | :raise(_, _) | :done { return proof_only(true) }
+  if move is :bid(_, _) | :raise(_, _) | :billboard(_, _) | :done { return proof_only(true) }
   tells_nothing(trial, :moves(client, move))
 }
 

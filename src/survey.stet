@@ -73,9 +73,9 @@ pub fn scout(board: Board, seat: Seat, plan: Plan, feet: Size) -> Text fails Ref
   var gains = List<(Mile, Int)>()
   for mile in 0..miles {
     if not site.is_free(mile) { continue }
-    site.put_up(mile, height)
-    gain = traffic.drive(site, board.travelers)[seat] - without
-    site.take_down(mile)
+    var trial = copy site
+    trial.put_up(mile, height)
+    gain = traffic.drive(trial, board.travelers)[seat] - without
     if gain > 0 { gains.push((mile, gain)) }
   }
 
