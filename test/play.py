@@ -34,27 +34,35 @@ class Player:
 
 
 def play_to_the_end(player, style):
-    """Bids on every plot and raises every statue, and checks the books after each day."""
+    """Bids on every plot, raises every statue, orders billboards and checks each day's books."""
     mascot = re.search(r"You build the (\w+)", player.read_until("You build"))[1]
     cash = 300
     board = player.read_until("Type: survey")
-    for _ in range(5):
+    for day in range(5):
         for plot in re.findall(r"mile (\d+)", re.search(r"For sale.*", board)[0]):
             player.say(f"survey {plot}\nbid {plot} {min(cash, 1 + (style * int(plot)) % 90)}")
         player.say("done")
         board = player.read_until("Type: survey")
         cash -= sum(map(int, re.findall(rf"goes to {player.name} for \$(\d+)", board)))
-        holdings = re.search(rf"{player.name} has \$(\d+)(.*)", board)
+        holdings = re.search(rf"{player.name} has \$(\d+)(.*(\n    .*)*)", board)
         assert int(holdings[1]) == cash >= 0, board
 
         for mile in re.findall(r"mile (\d+)", holdings[2]):
             player.say(f"raise {mile} {style % 45}")
-        player.say("done")
+        # Rivals often pick the same mile, and it may be a later auction's plot.
+        player.say(f"scout 60\nbillboard {(style // 2 + 5 * day) % 72} {10 + style % 51}\ndone")
         board = player.read_until("Type: survey", "play again")
+        orders = ["none", *re.findall(r"Your secret orders: (.*)", board)][-1]
+        is_ordered = "billboard" in orders
+        is_beaten = "wasn't built" in board
+        assert (f"{player.name} put up" in board) == (is_ordered and not is_beaten), board
+        prices = [int(price) for price in re.findall(r"\$(\d+)", orders)]
+        spent = int(re.search(rf"{player.name} sold .* spent \$(\d+)", board)[1])
+        assert spent == sum(prices[:-1] if is_beaten else prices), board
         sold = [int(meals) for meals in re.findall(r"sold (\d+) meals? for", board)]
         assert sum(sold) + int(re.search(r"(\d+) travelers? left", board)[1]) == 200, board
         meals = sum(map(int, re.findall(rf"Your {mascot} at mile \d+ sold (\d+)", board)))
-        cash += 4 * meals - int(re.search(rf"{player.name} sold .* spent \$(\d+)", board)[1])
+        cash += 4 * meals - spent
         assert re.search(rf"{player.name} has \${cash}\b", board), board
     assert "GAME OVER" in board
 
@@ -105,15 +113,18 @@ def a_flood_that_never_reads_delays_nobody():
     play_to_the_end(other, 7)
 
 
-def a_busy_server_still_lets_players_in():
-    """Queues up many minutes' worth of surveys, and has visitors arrive while those run."""
+def a_busy_server_still_lets_players_in(is_scouting=False):
+    """Queues up many minutes' worth of surveys or scouts, and has visitors arrive meanwhile."""
     flooders = [Player("flooder") for _ in range(500)]
     plots = []
     for room, flooder in enumerate(flooders):
         flooder.say(f"join flooder flood{room}\nrobot\nstart")
         plots.append(re.search(r"For sale.*?mile (\d+)", flooder.read_until("For sale"))[1])
+        if is_scouting:
+            flooder.say("done")
+            flooder.read_until("BUILDING")
     for flooder, plot in zip(flooders, plots):
-        flooder.say(f"survey {plot}\n" * 3000)
+        flooder.say(("scout 60\n" if is_scouting else f"survey {plot}\n") * 3000)
 
     # They all stay connected, so that none gets in just because another has left.
     visitors = []
@@ -148,3 +159,4 @@ on_a_new_server(
 
 # What the listener does under load depends on the connections that it has had before.
 on_a_new_server(a_busy_server_still_lets_players_in)
+on_a_new_server(lambda: a_busy_server_still_lets_players_in(is_scouting=True))
