@@ -1,7 +1,7 @@
 # Notes
 
 ## Open questions
-None.
+- Should `report NAME` say that a billboard wasn't built? That owner's own report does, but showing a rival that line would break rule 12, so it's left out. The asker's own such line is left out too, since it isn't part of that owner's side.
 
 ## Rules that must always hold
 1. A traveler chooses only a statue that's ahead and really visible from that spot.
@@ -17,6 +17,8 @@ None.
 11. A billboard never replaces anything, and I pay for mine exactly when it goes up.
 12. Until the round closes, nothing that a rival is sent depends on my billboard order, whatever they type. If it isn't built, nobody else ever learns of it.
 13. Travelers never see through a billboard.
+14. `report` gives me exactly what I was sent when the last day ended, or would have been sent.
+15. Asking for a report changes nothing in the game, and sends nobody else anything.
 
 ## Other rules
 - It's a statue's tip that has to show, and a sight line that grazes something is blocked.
@@ -26,11 +28,12 @@ None.
 - A mile is free if no statue or billboard stands there. Rivals' orders and future auctions don't matter, and an unsold plot is free.
 - Of several billboards for one mile, the tallest goes up. A tie goes to the owner who had less cash during the round, and then to the one who joined first, whether person or robot. The others still get their raises.
 - `billboard MILE 0` cancels an order for that mile. For any other mile, even one that isn't free, it changes nothing and shows your orders.
-- A billboard comes down, with no refund, when its mile comes up for sale, even if it went up the day before. Everyone is told after that day's report, from west to east. As with a report, someone who's away isn't told later.
+- A billboard comes down, with no refund, when its mile comes up for sale, even if it went up the day before. Everyone is told after that day's report, from west to east. Someone who's away is told only if they type `report` before another day ends.
 - `scout` lists up to five miles, best first and westernmost first among equals. It counts your ordered raises but not your ordered billboard, and doesn't ask whether you can pay. `survey` counts both.
 - A robot chooses its raises first, and then a billboard out of the cash left, if it finds one that pays. It doesn't know which plots are still to come, so it can lose one to an auction.
 - The board's list of billboards and each owner's line break after the last comma that fits in 80 columns, and the rest is indented by four spaces.
 - An owner's captured stretches are the miles where a traveler who gets hungry there ends up at their diner.
+- `report` is refused for the first of these that applies: more than one word after it, no running game, a name that no owner in the game has, and no day ended yet. So day 5's report can't be read again.
 - The first auction has one plot more than there are owners. Later ones have one plot, or two with four owners. An unsold plot isn't offered again.
 - Of equal bids, the earlier wins, and a bid that's sent again counts as new, even for the same amount. Robots bid last. Losing bids are never shown.
 - Orders can be changed after `done`, until the round closes. `raise MILE 0` cancels a raise.
