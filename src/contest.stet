@@ -392,11 +392,7 @@ fn Contest.close_round(edit self, edit mail: Mail, edit tx: Tx, now: MonotonicTi
   } else {
     day = @game.close_building()
     for person in @people {
-      mail.send(
-        edit tx,
-        person.client() else continue,
-        report.evening(@game.board, day, person.seat),
-      )
+      mail.send(edit tx, person.client() else continue, report.evening(day, person.seat))
     }
   }
 

@@ -259,6 +259,7 @@ pub spec fn has_same_orders(a: Game, b: Game, seat: Seat) -> Bool {
 // What happened on a day. All of it but `lost_miles` is public once the day is over.
 pub data Day {
   number: Int,
+  names: List<Text>,          // by seat
   plans: [Plan; max_owners],  // as they were built and billed
   road: Road,                 // as the travelers saw it
   travelers: List<Traveler>,
@@ -358,6 +359,7 @@ pub fn Game.close_building(edit self) -> Day {
 
   var day = Day {
     number: @board.day,
+    names: @board.names,
     plans,
     road: @board.road,
     travelers: @board.travelers,

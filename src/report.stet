@@ -122,27 +122,27 @@ pub fn sales(board: Board, sold: [Bid]) -> Text {
 
 // The day's results, the stretches of road that `reader` captured, and the billboards that come
 // down for the next auction.
-pub fn evening(board: Board, day: Day, reader: Seat) -> Text {
+pub fn evening(day: Day, reader: Seat) -> Text {
   var lines: List<Text> = ["", "=== END OF DAY {day.number} ==="]
-  for seat in board.seats() {
+  for seat, name in day.names {
     for raise in day.plans[seat].raises {
       statue = "the {mascot(seat).name} at mile {raise.mile}"
-      lines.push("{board.names[seat]} raised {statue} from {raise.from} to {raise.to} ft.")
+      lines.push("{name} raised {statue} from {raise.from} to {raise.to} ft.")
     }
   }
 
-  for seat in board.seats() {
+  for seat, name in day.names {
     sign = day.plans[seat].billboard else continue
-    lines.push("{board.names[seat]} put up {describe(sign)}.")
+    lines.push("{name} put up {describe(sign)}.")
   }
 
   if day.lost_miles[reader] is some(mile) {
     lines.push("Your billboard at mile {mile} wasn't built, since a rival's took the spot.")
   }
 
-  for seat in board.seats() {
+  for seat, name in day.names {
     takings = "sold {meals(day.meals[seat])} for ${day.meals[seat] * meal_price}"
-    lines.push("{board.names[seat]} {takings}, and spent ${day.plans[seat].price()} on building.")
+    lines.push("{name} {takings}, and spent ${day.plans[seat].price()} on building.")
   }
 
   lines.push(

@@ -7,6 +7,7 @@ fn two_owners() -> Board { Game(["ann", "bob"], 1).board }
 test "the evening report names the stretches that its reader captured" {
   day = Day {
     number: 2,
+    names: ["ann", "bob"],
     plans: [Plan {}, Plan { raises: [Raise { mile: 20, from: 10, to: 46 }] }, Plan {}, Plan {}],
     road: road_with([(10, 25)], [(12, 0, 10), (20, 1, 46), (71, 1, 10)]),
     travelers: [
@@ -16,7 +17,7 @@ test "the evening report names the stretches that its reader captured" {
     meals: [0, 1, 0, 0],
   }
 
-  expect evening(two_owners(), day, 1) == """
+  expect evening(day, 1) == """
 
     === END OF DAY 2 ===
     bob raised the pumpkin at mile 20 from 10 to 46 ft.
@@ -35,6 +36,7 @@ test "the evening report names the stretches that its reader captured" {
 test "new billboards are reported after all the raises, in the order of joining" {
   day = Day {
     number: 1,
+    names: ["ann", "bob"],
     plans: [
       Plan { billboard: Billboard { mile: 60, height: 10 } },
       Plan {
@@ -49,7 +51,7 @@ test "new billboards are reported after all the raises, in the order of joining"
     meals: [0; 4],
   }
 
-  expect evening(two_owners(), day, 1).contains("""
+  expect evening(day, 1).contains("""
     bob raised the pumpkin at mile 20 from 10 to 11 ft.
     ann put up a 10 ft billboard at mile 60.
     bob put up a 60 ft billboard at mile 3.
@@ -61,6 +63,7 @@ test "new billboards are reported after all the raises, in the order of joining"
 test "the evening report ends with the billboards that come down, from west to east" {
   day = Day {
     number: 1,
+    names: ["ann", "bob"],
     plans: [Plan {}, Plan {}, Plan {}, Plan {}],
     road: road_with([], []),
     travelers: [],
@@ -68,7 +71,7 @@ test "the evening report ends with the billboards that come down, from west to e
     cleared: [50, 9],
   }
 
-  expect evening(two_owners(), day, each(0, 1)).ends_with("""
+  expect evening(day, each(0, 1)).ends_with("""
     0 travelers left hungry.
     The billboard at mile 9 comes down, since its plot is for sale.
     The billboard at mile 50 comes down, since its plot is for sale.
