@@ -18,6 +18,7 @@ pub type Command =
 // The commands that need a game.
 pub type Move =
   | look
+  | report
   | survey(mile: Mile, feet: Size)
   | scout(feet: Size)
   | bid(plot: Mile, dollars: Size)
@@ -37,6 +38,7 @@ pub fn parse(line: [u8]) -> Command fails Refusal {
     ["robot"] => :robot
     ["start"] => :start
     ["look"] => :move(:look)
+    ["report"] => :move(:report)
     ["survey", mile] => :move(:survey(parse_mile(mile), 0))
     ["survey", mile, feet] => :move(:survey(parse_mile(mile), parse_amount(feet.trim_prefix("+"))))
     ["survey", ..] => fail because("it goes: survey MILE, or survey MILE FEET")

@@ -4,7 +4,7 @@ part secrecy
 import codec
 import shared_state { Tx }
 import ./command { Move }
-import ./game { Game }
+import ./game { Day, Game }
 import ./mail { ClientId, Mail }
 import ./picture
 import ./refusal { Refusal, because }
@@ -48,7 +48,12 @@ fn Person.is_expected(self, now: MonotonicTime) -> Bool {
   }
 }
 
-pub type Contest { game: Game, people: List<Person>, countdown: Countdown = :stopped }
+pub type Contest {
+  game: Game,
+  people: List<Person>,
+  countdown: Countdown = :stopped,
+  yesterday: Day? = none,  // the last day that has ended
+}
   // The clock runs just when someone is done, and then the round has someone to wait for. That's
   // never someone who has quit.
   claim every pub method {
@@ -177,6 +182,7 @@ pub fn Contest.play(
       or Game.order_billboard failed _
       or survey.report failed _
       or survey.scout failed _
+      or Contest.last_report failed _
       or Contest.finish_turn failed _
   }
 
@@ -209,6 +215,7 @@ pub fn Contest.play(
   seat = @people[@position_of(client)].seat
   match move {
     :look => mail.send(edit tx, client, @briefing(seat))
+    :report => mail.send(edit tx, client, @last_report(seat))
     :survey(mile, feet) => {
       mail.send(edit tx, client, survey.report(@game.board, seat, @game.plan_of(seat), mile, feet))
     }
@@ -245,6 +252,11 @@ fn Contest.orders(self, seat: Seat) -> Text {
 
 fn Contest.briefing(self, seat: Seat) -> Text {
   "{report.overview(@game.board)}\nYou build the {picture.mascot(seat).name}. {@orders(seat)}"
+}
+
+fn Contest.last_report(self, reader: Seat) -> Text fails Refusal {
+  day = @yesterday else fail because("no day has ended yet.")
+  report.evening(day, reader)
 }
 
 fn Contest.finish_turn(
@@ -394,6 +406,8 @@ fn Contest.close_round(edit self, edit mail: Mail, edit tx: Tx, now: MonotonicTi
     for person in @people {
       mail.send(edit tx, person.client() else continue, report.evening(day, person.seat))
     }
+
+    @yesterday = day
   }
 
   mail.send_to_all(edit tx, @clients(), report.overview(@game.board))

@@ -806,3 +806,100 @@ test "when four order one mile at once, the first to join builds there, and nobo
     }
   })
 }
+
+// Ann raises her lobster, and bob hides it. Returns the line that rejoins bob.
+fn order_raise_and_billboard() -> Text {
+  key = start_building()
+  _ = send("ann", "raise 20 30\n") + send("bob", "billboard 33 30\n")
+  key
+}
+
+// What those orders lead to, up to the reader's own statues.
+const first_day: Text = """
+
+  === END OF DAY 1 ===
+  ann raised the lobster at mile 20 from 10 to 40 ft.
+  bob put up a 30 ft billboard at mile 33.
+  ann sold 80 meals for $320, and spent $30 on building.
+  bob sold 80 meals for $320, and spent $30 on building.
+  40 travelers left hungry.\n
+  """
+
+const first_lobster: Text = """
+  lobster at mile 20 sold 80 meals. It captured
+    eastbound: miles 0-19
+    westbound: miles 21-45\n
+  """
+
+const first_pumpkin: Text = """
+  pumpkin at mile 45 sold 80 meals. It captured
+    eastbound: miles 20-44
+    westbound: miles 46-71\n
+  """
+
+test "my report stays as I was sent it until another day ends, and nobody hears me ask"
+    with scenarios {
+  with_server(() => {
+    _ = order_raise_and_billboard()
+    mine = "{first_day}Your {first_lobster}"
+    expect finish_round().0.contains("{mine}\n=== DAY 2 OF 5: AUCTION ===")
+    expect send("ann", "report\n") == mine
+    expect receive("bob") == ""
+
+    _ = send("ann", "bid 4 10\n")
+    expect finish_round().0.contains("Mile 4 goes to ann for $10.")
+    _ = send("ann", "raise 20 30\ndone\n")
+    expect send("ann", "report\n") == mine
+
+    _ = send("bob", "done\n")
+    second = receive("ann").cut_text("\n=== DAY 3").0
+    expect second.starts_with("\n=== END OF DAY 2 ===\n") and send("ann", "report\n") == second
+  })
+}
+
+test "if I was away when the day ended, my report is what I'd have been sent" with scenarios {
+  with_server(() => {
+    key = order_raise_and_billboard()
+    _ = send("bob", "done\n")
+    close("bob")
+    _ = send("ann", "done\n")
+    expect not send("bob", key).contains("END OF DAY")
+    expect send("bob", "report\n") == "{first_day}Your {first_pumpkin}"
+  })
+}
+
+test "a report still counts a billboard that has since come down" with scenarios {
+  with_server(() => {
+    _ = start_building()
+    _ = send("ann", "raise 20 30\n") + send("bob", "billboard 50 60\n")
+    for _ in 0..2 { _ = finish_round() }
+    for round in ["AUCTION", "BUILDING"] {
+      expect finish_round().1.contains("DAY 3 OF 5: {round}")
+      expect send("bob", "report\n").ends_with("""
+        Your pumpkin at mile 45 sold 82 meals. It captured
+          eastbound: miles 20-44
+          westbound: miles 46-53
+        The billboard at mile 50 comes down, since its plot is for sale.\n
+        """)
+    }
+  })
+}
+
+test "a report needs a running game in which a day has ended" with scenarios {
+  with_server(() => {
+    not_joined = "Sorry, you need to join first. Type: join NAME\n"
+    expect send("ann", "report\n").ends_with(not_joined)
+    _ = send("ann", "join ann\nrobot\n")
+    expect send("ann", "report\n") == "Sorry, your game hasn't started. Type: start\n"
+    for line in ["start", "done"] {
+      _ = send("ann", "{line}\n")
+      expect send("ann", "report\n") == "Sorry, no day has ended yet.\n"
+    }
+
+    expect send("ann", "done\n".repeat(9)).contains("GAME OVER")
+    expect send("ann", "report\n") == not_joined
+
+    _ = send("ann", "join ann\nrobot\nstart\n")
+    expect send("ann", "report\n") == "Sorry, no day has ended yet.\n"
+  })
+}
