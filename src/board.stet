@@ -23,6 +23,10 @@ pub data Board {
 
 pub fn Board.seats(self) -> List<Seat> { List.filled_by(@names.size, seat => Seat(seat)) }
 
+pub fn Board.seat_of(self, name: Str) -> Seat fails Refusal {
+  @names.find_where(each => each == name) else fail because("nobody in this game has that name.")
+}
+
 pub fn Board.is_for_sale(self, mile: Mile) -> Bool {
   @phase is :bidding and @plots.has(mile) and @road.spots[mile].roadside is :nothing
 }

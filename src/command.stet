@@ -18,7 +18,7 @@ pub type Command =
 // The commands that need a game.
 pub type Move =
   | look
-  | report
+  | report(owner: Text?)
   | survey(mile: Mile, feet: Size)
   | scout(feet: Size)
   | bid(plot: Mile, dollars: Size)
@@ -38,7 +38,9 @@ pub fn parse(line: [u8]) -> Command fails Refusal {
     ["robot"] => :robot
     ["start"] => :start
     ["look"] => :move(:look)
-    ["report"] => :move(:report)
+    ["report"] => :move(:report(none))
+    ["report", owner] => :move(:report(owner))  // A robot's name isn't a Name.
+    ["report", ..] => fail because("it goes: report, or report NAME")
     ["survey", mile] => :move(:survey(parse_mile(mile), 0))
     ["survey", mile, feet] => :move(:survey(parse_mile(mile), parse_amount(feet.trim_prefix("+"))))
     ["survey", ..] => fail because("it goes: survey MILE, or survey MILE FEET")

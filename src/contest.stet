@@ -215,7 +215,7 @@ pub fn Contest.play(
   seat = @people[@position_of(client)].seat
   match move {
     :look => mail.send(edit tx, client, @briefing(seat))
-    :report => mail.send(edit tx, client, @last_report(seat))
+    :report(name) => mail.send(edit tx, client, @last_report(seat, name))
     :survey(mile, feet) => {
       mail.send(edit tx, client, survey.report(@game.board, seat, @game.plan_of(seat), mile, feet))
     }
@@ -254,9 +254,10 @@ fn Contest.briefing(self, seat: Seat) -> Text {
   "{report.overview(@game.board)}\nYou build the {picture.mascot(seat).name}. {@orders(seat)}"
 }
 
-fn Contest.last_report(self, reader: Seat) -> Text fails Refusal {
+fn Contest.last_report(self, reader: Seat, name: Text?) -> Text fails Refusal {
+  owner = if name is some(given) { @game.board.seat_of(given) } else { reader }
   day = @yesterday else fail because("no day has ended yet.")
-  report.evening(day, reader)
+  report.evening(day, reader, owner)
 }
 
 fn Contest.finish_turn(
@@ -404,7 +405,8 @@ fn Contest.close_round(edit self, edit mail: Mail, edit tx: Tx, now: MonotonicTi
   } else {
     day = @game.close_building()
     for person in @people {
-      mail.send(edit tx, person.client() else continue, report.evening(day, person.seat))
+      client = person.client() else continue
+      mail.send(edit tx, client, report.evening(day, person.seat, owner: person.seat))
     }
 
     @yesterday = day

@@ -785,9 +785,14 @@ test "no rival ever learns of my billboard if it loses, whichever seat is mine" 
 
     for seat in rivals {
       expect send_in_both(seat, "look\n").contains("60 ft at mile 33")
+      reports = send_in_both(seat, "report\nreport p0\nreport p1\nreport p2\nreport p3\n")
+      expect reports.count("=== END OF DAY 1 ===") == 5
     }
 
-    expect receive("busy{me}").contains("Your billboard at mile 33 wasn't built")
+    beaten = "Your billboard at mile 33 wasn't built"
+    expect receive("busy{me}").contains(beaten)
+    for line in ["report", "report p{me}"] { expect send("busy{me}", "{line}\n").contains(beaten) }
+    expect not send("busy{me}", "report p{rivals[0]}\n").contains("wasn't built")
   })
 }
 
@@ -863,6 +868,7 @@ test "if I was away when the day ended, my report is what I'd have been sent" wi
     _ = send("bob", "done\n")
     close("bob")
     _ = send("ann", "done\n")
+    expect send("ann", "report bob\n") == "{first_day}bob's {first_pumpkin}"
     expect not send("bob", key).contains("END OF DAY")
     expect send("bob", "report\n") == "{first_day}Your {first_pumpkin}"
   })
@@ -901,5 +907,83 @@ test "a report needs a running game in which a day has ended" with scenarios {
 
     _ = send("ann", "join ann\nrobot\nstart\n")
     expect send("ann", "report\n") == "Sorry, no day has ended yet.\n"
+  })
+}
+
+test "a report from a rival's side has their statues in place of mine" with scenarios {
+  with_server(() => {
+    _ = order_raise_and_billboard()
+    _ = finish_round()
+    expect send("ann", "report ann\n") == "{first_day}Your {first_lobster}"
+    for line in ["report bob\n", "REPORT Bob\n"] {
+      expect send("ann", line) == "{first_day}bob's {first_pumpkin}"
+    }
+
+    expect receive("bob") == ""
+
+    _ = send("ann", "bid 4 10\n")
+    _ = finish_round()
+    _ = send("ann", "raise 20 30\n")
+    expect send("bob", "report ann\n") == "{first_day}ann's {first_lobster}"
+    _ = finish_round()
+    second = send("bob", "report ann\n")
+    expect second.starts_with("\n=== END OF DAY 2 ===\n") and second.ends_with("""
+      ann's lobster at mile 4 sold 11 meals. It captured
+        eastbound: miles 0-3
+        westbound: miles 5-20
+      ann's lobster at mile 20 sold 77 meals. It captured
+        eastbound: miles 4-19
+        westbound: miles 21-45, mile 53, miles 55-71\n
+      """)
+
+    _ = send("ann", "quit\n")
+    expect send("bob", "report ann\n") == "ann has left.\n{second}"
+  })
+}
+
+test "a report can be from a robot's side" with scenarios {
+  with_server(() => {
+    _ = send("ann", "join ann\nrobot\nstart\ndone\ndone\n")
+    mine = send("ann", "report\n")
+    expect mine.ends_with("\n102 travelers left hungry.\n")
+    expect send("ann", "report robo-mabel\n") == mine + """
+      robo-mabel's pumpkin at mile 20 sold 98 meals. It captured
+        eastbound: miles 0-19
+        westbound: miles 21-71\n
+      """
+  })
+}
+
+test "a report is refused for its words, then my place, then the name, then the day"
+    with scenarios {
+  with_server(() => {
+    usage = "Sorry, it goes: report, or report NAME\n"
+    expect send("zed", "report bob ann\n").ends_with(usage)
+    expect send("zed", "report ?\n") == "Sorry, you need to join first. Type: join NAME\n"
+    _ = send("zed", "join zed other\nrobot\nstart\n")
+
+    _ = start_ann_and_bob()
+    for round in 0..4 {
+      expect send("ann", "report bob ann\n") == usage
+      for name in ["zed", "robo-mabel", "bo", "é", "b".repeat(240)] {
+        expect send("ann", "report {name}\n") == "Sorry, nobody in this game has that name.\n"
+      }
+
+      expect (send("ann", "report bob\n") == "Sorry, no day has ended yet.\n") == (round < 2)
+      _ = finish_round()
+    }
+  })
+}
+
+test "when four ask for a report as the day ends, each gets a refusal or the one they were sent"
+    with scenarios {
+  with_server(() => {
+    _ = start_four("p")
+    for seat in 0..4 { _ = send("p{seat}", "bid {first_plots[seat]} 9\ndone\n") }
+    replies = simulate(only: [], () => tasks.map_index(4, i => send("p{i}", "done\nreport\n")))
+    for seat, reply in replies {
+      is_refused = reply.cut_text("=== END OF DAY").0.contains("Sorry, no day has ended yet.")
+      expect reply.count(send("p{seat}", "report\n")) == if is_refused { 1 } else { 2 }
+    }
   })
 }

@@ -120,9 +120,9 @@ pub fn sales(board: Board, sold: [Bid]) -> Text {
   lines.join("\n")
 }
 
-// The day's results, the stretches of road that `reader` captured, and the billboards that come
+// The day's results, the stretches of road that `owner` captured, and the billboards that come
 // down for the next auction.
-pub fn evening(day: Day, reader: Seat) -> Text {
+pub fn evening(day: Day, reader: Seat, owner: Seat) -> Text {
   var lines: List<Text> = ["", "=== END OF DAY {day.number} ==="]
   for seat, name in day.names {
     for raise in day.plans[seat].raises {
@@ -136,7 +136,8 @@ pub fn evening(day: Day, reader: Seat) -> Text {
     lines.push("{name} put up {describe(sign)}.")
   }
 
-  if day.lost_miles[reader] is some(mile) {
+  // A beaten billboard stays its owner's secret.
+  if reader == owner and day.lost_miles[reader] is some(mile) {
     lines.push("Your billboard at mile {mile} wasn't built, since a rival's took the spot.")
   }
 
@@ -148,9 +149,10 @@ pub fn evening(day: Day, reader: Seat) -> Text {
   lines.push(
     "{(day.travelers.size - day.meals.sum()).with_noun("traveler", "travelers")} left hungry."
   )
-  for (mile, _) in statues_of(day.road, reader) {
+  whose = if reader == owner { "Your" } else { "{day.names[owner]}'s" }
+  for (mile, _) in statues_of(day.road, owner) {
     sold = day.travelers.count(traveler => traffic.choose(day.road, traveler)?.diner == mile)
-    lines.push("Your {mascot(reader).name} at mile {mile} sold {meals(sold)}. It captured")
+    lines.push("{whose} {mascot(owner).name} at mile {mile} sold {meals(sold)}. It captured")
     for heading in Heading.all {
       lines.push("  {heading.title}: {stretches(day.road, heading, mile)}")
     }

@@ -17,7 +17,7 @@ test "the evening report names the stretches that its reader captured" {
     meals: [0, 1, 0, 0],
   }
 
-  expect evening(day, 1) == """
+  expect evening(day, 1, 1) == """
 
     === END OF DAY 2 ===
     bob raised the pumpkin at mile 20 from 10 to 46 ft.
@@ -51,7 +51,7 @@ test "new billboards are reported after all the raises, in the order of joining"
     meals: [0; 4],
   }
 
-  expect evening(day, 1).contains("""
+  expect evening(day, 1, 1).contains("""
     bob raised the pumpkin at mile 20 from 10 to 11 ft.
     ann put up a 10 ft billboard at mile 60.
     bob put up a 60 ft billboard at mile 3.
@@ -71,7 +71,7 @@ test "the evening report ends with the billboards that come down, from west to e
     cleared: [50, 9],
   }
 
-  expect evening(day, each(0, 1)).ends_with("""
+  expect evening(day, each(0, 1), each(0, 1)).ends_with("""
     0 travelers left hungry.
     The billboard at mile 9 comes down, since its plot is for sale.
     The billboard at mile 50 comes down, since its plot is for sale.
