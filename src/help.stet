@@ -37,6 +37,7 @@ pub const rules: Text = """
     robot                add a computer rival
     start                begin, with 2 to 4 owners
     look                 draw the highway
+    report [NAME]        read the last day's report again, or from NAME's side
     survey MILE [FEET]   see what a plot or a taller statue would capture
     scout FEET           find the miles where a billboard would win you meals
     bid MILE DOLLARS     bid in secret; bid again to change it, or 0 to withdraw

@@ -21,6 +21,7 @@ test "a visitor is greeted, forgiven a typo, and can quit" with scenarios {
     expect rules.contains("You start with $300.") and rules.contains("COMMANDS")
     expect rules.contains("If you're cut off") and rules.contains("If you type quit")
     expect rules.contains("scout FEET") and rules.contains("billboard MILE FEET")
+    expect rules.contains("report [NAME]")
     expect rules.lines().all(line => line.size <= 80)
 
     reply = write_bytes("ann", "quit\nhelp\n", 1s)
