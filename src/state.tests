@@ -67,6 +67,7 @@ type Action =
   | raise(u8)
   | billboard(mile: u8, feet: u8)
   | scout(u8)
+  | report(OneOfThree?)
   | done
   | drop
   | quit
@@ -89,6 +90,8 @@ fn State.act(edit self, edit clients: List<ClientId>, who: OneOfThree, action: A
     :raise(feet) => @run_line(client, "raise 20 {feet}")
     :billboard(mile, feet) => @run_line(client, "billboard {mile % 73} {feet % 62}")
     :scout(feet) => @run_line(client, "scout {feet % 62}")
+    :report(none) => @run_line(client, "report")
+    :report(some(owner)) => @run_line(client, "report p{owner}")
     :done => @run_line(client, "done")
     :drop => {
       @disconnect(edit tx, client)

@@ -32,6 +32,23 @@ class Player:
                 return seen
         raise AssertionError(f"the server hung up before {texts}, after:\n{seen}")
 
+    def ask_for_report(self, name):
+        """A refused line marks the reply's end. News of a rival's `done` may come on either side."""
+        self.say(f"report {name}\n?")
+        seen = self.read_until("isn't a command")
+        return re.sub(r".*(is done\.|round closes in|isn't a command).*\n", "", seen)
+
+
+def check_reports(player, mascot, board):
+    """Asks for the report that `board` holds again, and then for it from each owner's side."""
+    sent = re.search(r"\n=== END OF DAY.*?\n(?=\n===)", board, re.S)[0]
+    assert player.ask_for_report("") == sent, board
+    for name, sold in re.findall(r"(\S+) sold (\d+) meals? for", sent):
+        side = player.ask_for_report(name)
+        whose = f"Your {mascot}" if name == player.name else rf"{name}'s \w+"
+        assert sum(map(int, re.findall(rf"{whose} at mile \d+ sold (\d+)", side))) == int(sold), side
+        assert side == sent if name == player.name else "wasn't built" not in side, side
+
 
 def play_to_the_end(player, style):
     """Bids on every plot, raises every statue, orders billboards and checks each day's books."""
@@ -64,6 +81,8 @@ def play_to_the_end(player, style):
         meals = sum(map(int, re.findall(rf"Your {mascot} at mile \d+ sold (\d+)", board)))
         cash += 4 * meals - spent
         assert re.search(rf"{player.name} has \${cash}\b", board), board
+        if day < 4:
+            check_reports(player, mascot, board)
     assert "GAME OVER" in board
 
 
