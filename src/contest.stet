@@ -52,7 +52,7 @@ pub type Contest {
   game: Game,
   people: List<Person>,
   countdown: Countdown = :stopped,
-  yesterday: Day? = none,  // the last day that has ended
+  yesterday: Frozen<Day>? = none,  // Every command copies the contest, but needn't copy this.
 }
   // The clock runs just when someone is done, and then the round has someone to wait for. That's
   // never someone who has quit.
@@ -257,7 +257,7 @@ fn Contest.briefing(self, seat: Seat) -> Text {
 fn Contest.last_report(self, reader: Seat, name: Text?) -> Text fails Refusal {
   owner = if name is some(given) { @game.board.seat_of(given) } else { reader }
   day = @yesterday else fail because("no day has ended yet.")
-  report.evening(day, reader, owner)
+  report.evening(day.value, reader, owner)
 }
 
 fn Contest.finish_turn(
@@ -409,7 +409,7 @@ fn Contest.close_round(edit self, edit mail: Mail, edit tx: Tx, now: MonotonicTi
       mail.send(edit tx, client, report.evening(day, person.seat, owner: person.seat))
     }
 
-    @yesterday = day
+    @yesterday = Frozen.of(day)
   }
 
   mail.send_to_all(edit tx, @clients(), report.overview(@game.board))
