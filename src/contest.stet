@@ -9,7 +9,7 @@ import ./mail { ClientId, Mail }
 import ./picture
 import ./refusal { Refusal, because }
 import ./report
-import ./road { Mile, Seat }
+import ./road { Mile, Seat, max_owners }
 import ./robot
 import ./room { Guest }
 import ./seat_key { SeatKey }
@@ -76,6 +76,19 @@ pub type Contest {
     }
   }
 
+  // Whatever is sold or ordered, the last day's record stays until another day ends.
+  claim every pub method {
+    if has_day_ended(old self, self) {
+      @yesterday is some(kept) and kept.number == (old @game).board.day
+    } else {
+      identical(@yesterday, old @yesterday)
+    }
+  }
+
+spec fn has_day_ended(before: Contest, after: Contest) -> Bool {
+  before.game.board.phase is :building and has_closed(before, after)
+}
+
 spec fn is_wait_fair(contest: Contest) -> Bool {
   is_anyone_done = any person in contest.people { person.attention is :done }
   is_anyone_thinking = any person in contest.people { person.attention is :thinking }
@@ -99,6 +112,7 @@ pub fn Contest.new(guests: [Guest], seed: Int) -> Contest {
   // The first round waits for everyone, with no clock.
   claim every person in result.people { person.attention is :thinking }
   claim result.countdown is :stopped and is_wait_fair(result)
+  claim result.yesterday is none
 
   // Nobody can guess a key, since each is a draw of its own from the system's random bytes.
   claim before Random.bytes(size) { size >= 16 }
@@ -212,6 +226,16 @@ pub fn Contest.play(
       and identical(@game.board, (old @game).board)
   }
 
+  // Asking for a report changes nothing, and the answer is the one for the asker's own seat.
+  claim if move is :report(_) { identical(self, old self) }
+  claim if succeeds and move is :report(name) {
+    any Contest.last_report(_, reader, asked) returned text {
+      sits_at(old @people, client, reader)
+        and asked == name
+        and Mail.send(_, _, client, text) called
+    }
+  }
+
   seat = @people[@position_of(client)].seat
   match move {
     :look => mail.send(edit tx, client, @briefing(seat))
@@ -255,6 +279,21 @@ fn Contest.briefing(self, seat: Seat) -> Text {
 }
 
 fn Contest.last_report(self, reader: Seat, name: Text?) -> Text fails Refusal {
+  claim succeeds
+    == (@yesterday is not none and (name is none or @game.board.names.any(each => each == name)))
+
+  // It's the text that `close_round` sends to this seat, if the reader is there.
+  claim if succeeds and name is none {
+    @yesterday is some(ended) and result == report.evening(ended.value, reader, reader)
+  }
+
+  // With a name it's from that owner's side, but still only what this reader may be told.
+  claim if succeeds and name is some(asked) and @yesterday is some(ended) {
+    any seat, each in @game.board.names {
+      each == asked and seat < max_owners and result == report.evening(ended.value, reader, seat)
+    }
+  }
+
   owner = if name is some(given) { @game.board.seat_of(given) } else { reader }
   day = @yesterday else fail because("no day has ended yet.")
   report.evening(day.value, reader, owner)
@@ -391,6 +430,20 @@ fn Contest.close_round(edit self, edit mail: Mail, edit tx: Tx, now: MonotonicTi
   claim never uses Game.bids_of
   claim never uses Game.plan_of
   claim Game.close_bidding.calls.size + Game.close_building.calls.size == 1
+
+  // The day that ends is the one that's kept, and everyone who's here is sent their report of it.
+  claim if (old @game).board.phase is :building {
+    @yesterday is some(kept)
+      and any Game.close_building(_) returned ended { identical(ended, kept.value) }
+  }
+
+  claim if (old @game).board.phase is :building and @yesterday is some(kept) {
+    every each in old @people {
+      if each.client() is some(reader) {
+        Mail.send(_, _, reader, report.evening(kept.value, each.seat, each.seat)) called
+      }
+    }
+  }
 
   @countdown = :stopped
 

@@ -120,9 +120,26 @@ pub fn sales(board: Board, sold: [Bid]) -> Text {
   lines.join("\n")
 }
 
+// The day from `owner`'s side, as `reader` may be told it.
+pub fn evening(day: Day, reader: Seat, owner: Seat) -> Text {
+  if reader == owner {
+    recount(day, owner, whose: "Your", lost_mile: day.lost_miles[owner])
+  } else {
+    recount(day, owner, whose: "{day.names[owner]}'s", lost_mile: none)
+  }
+}
+
+// Whoever's side it's from, a report tells nothing of a rival's billboard that wasn't built.
+pub proof fn beaten_billboards_stay_secret(a: Day, b: Day, reader: Seat, owner: Seat) {
+  require identical(a, Day { ..b, lost_miles: a.lost_miles })
+  require a.lost_miles[reader] == b.lost_miles[reader]
+
+  claim evening(a, reader, owner) == evening(b, reader, owner)
+}
+
 // The day's results, the stretches of road that `owner` captured, and the billboards that come
 // down for the next auction.
-pub fn evening(day: Day, reader: Seat, owner: Seat) -> Text {
+fn recount(day: Day, owner: Seat, whose: Str, lost_mile: Mile?) -> Text {
   var lines: List<Text> = ["", "=== END OF DAY {day.number} ==="]
   for seat, name in day.names {
     for raise in day.plans[seat].raises {
@@ -136,8 +153,7 @@ pub fn evening(day: Day, reader: Seat, owner: Seat) -> Text {
     lines.push("{name} put up {describe(sign)}.")
   }
 
-  // A beaten billboard stays its owner's secret.
-  if reader == owner and day.lost_miles[reader] is some(mile) {
+  if lost_mile is some(mile) {
     lines.push("Your billboard at mile {mile} wasn't built, since a rival's took the spot.")
   }
 
@@ -149,7 +165,6 @@ pub fn evening(day: Day, reader: Seat, owner: Seat) -> Text {
   lines.push(
     "{(day.travelers.size - day.meals.sum()).with_noun("traveler", "travelers")} left hungry."
   )
-  whose = if reader == owner { "Your" } else { "{day.names[owner]}'s" }
   for (mile, _) in statues_of(day.road, owner) {
     sold = day.travelers.count(traveler => traffic.choose(day.road, traveler)?.diner == mile)
     lines.push("{whose} {mascot(owner).name} at mile {mile} sold {meals(sold)}. It captured")
