@@ -988,3 +988,16 @@ test "when four ask for a report as the day ends, each gets a refusal or the one
     }
   })
 }
+
+test "a report that races with the day's last done is refused before the evening, or repeats it"
+    with scenarios {
+  with_server(() => {
+    start_duel("p0", "p1")
+    _ = send("p0", "done\n") + send("p1", "done\n") + send("p0", "done\n")
+    lines = ["report\n", "done\n"]
+    reply = simulate(only: [], () => tasks.map_index(2, i => send("p{i}", lines[i])))[0]
+    mine = send("p0", "report\n")
+    is_refused = reply.starts_with("Sorry, no day has ended yet.\n{mine}")
+    expect is_refused or (reply.starts_with(mine) and reply.ends_with(mine))
+  })
+}
