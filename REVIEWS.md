@@ -18,3 +18,24 @@ Each of these looks deliberate, but could hurt a player.
 4. **A restart ends every game,** as README.md says. Players get `The server is shutting down. Goodbye.`, and their keys stop working.
 
 The open question in NOTES.md stands: `report NAME` leaves out a beaten billboard, as it says. Deserting 1,000 games, which took 0.2 seconds, still drops someone else's deserted game, but the owner has already accepted that.
+
+## 2027-01-09, at 1ecf06f
+**One bug found.** It shows only when a few hundred games' clocks run out together.
+
+### Bug: a late `done` is accepted, and ends the player's turn in the next round
+- **Input.** On seed 1, open 400 games, each in its own room: `join ann ROOM`, `join bob ROOM`, `robot`, `robot`. Both people type `done` in day 1's auction. In the building round, every ann types `done` within the same second, and the bobs let the clock run out. Each bob sends `done` as soon as he gets `Time's up.` Nobody floods the server.
+- **Right answer.** Every bob gets `Sorry, that round has just closed, and this is a new one.` NOTES.md says, "For three seconds after the clock closes a round, `done` is refused."
+- **What happened.** 198 of the bobs got `bob is done. Waiting for ann.`, less than 0.05 seconds after `Time's up.`, and so were done with day 2's auction before they had seen it. In the one game that I followed, ann's `done` then closed it, the robots bought both plots, and bob's bid got `Sorry, today's auction is over.`
+- **How many games it takes.** On four cores, a second run of 400 had 202 wrong, 250 games had 44, and 100 had none. With the anns' `done`s spread over five seconds, 600 games had 103. In the runs of 400 and 600, the last rounds closed about 126 seconds after `This round closes in 120 seconds.`
+
+### What else was tried
+All of it was on the built server and the real clock, and none of it found a bug.
+- **Pictures.** On 7,500 boards from 500 random games, with 12-letter names and up to 18 billboards, every statue, billboard and `$` was drawn where the text says, and the lists broke as NOTES.md says. The strips of captured miles agreed with 2,300 reports. README.md's picture is what its sample day prints.
+- **Orders and secrets.** 300 auctions had all 20 possible bids, tied or nearly so, and some sent twice. In 50 games, a rival's losing bids and beaten billboards changed no byte of what the other player was sent, from start to end. A rival's bids didn't measurably change how long a reply took.
+- **Clocks.** Being cut off just inside and just outside the two minutes, both players cut off at once, a late `done` after a rejoin, and a last day closed by the clock. Twenty games closed on time and refused a late `done` while 400 connections kept robots playing.
+- **Callers.** A line typed a byte at a time over two minutes while news arrived, the server's output sent back to it, the largest amounts and seeds, and bad options. Memory stayed at 8 MB or less through 40,000 visitors who came and left.
+
+### For the owner to decide
+The last review's four questions still stand, and these are new.
+1. **A full server turns away a player's `rejoin`,** even when their own dead connection holds one of its places. With room for 63 connections, all in use, bob's second one got `The server is full. Try again later.` before he could give his key. His rounds run out meanwhile, and a dead connection can last 30 minutes. Should a few places be kept for rejoining?
+2. **After the server has been paused, the warning overstates the time left.** Stopped for 130 seconds during a round's clock and then continued, it sent `This round closes in 20 seconds.`, and `Time's up.` one second later. Should a warning always be followed by its 20 seconds, though the deadline would then move?
