@@ -306,9 +306,10 @@ fn Contest.finish_turn(
   client: ClientId,
   now: MonotonicTime,
 ) fails Refusal {
-  // A `done` is refused only if it's a repeat, or the clock has just closed a round.
+  // A `done` is refused if the clock has just closed a round, and otherwise only if it's a repeat.
+  spec is_late = (old @countdown) is :ran_out(closed) and now - closed < 3s
+  claim if is_late { fails }
   claim if fails {
-    is_late = old @countdown is :ran_out(closed) and now - closed < late_done_time
     is_repeat = any each in old @people { each.client() == client and each.attention is :done }
     identical(self, old self) and (is_late or is_repeat)
   }
@@ -393,6 +394,7 @@ pub fn Contest.ring_alarm(edit self, edit mail: Mail, edit tx: Tx, now: Monotoni
     == (old @countdown is :running(deadline, true) and now >= deadline)
 
   claim if has_closed(old self, self) { starts_afresh(old @people, @people, now) }
+  claim if has_closed(old self, self) { @countdown == :ran_out(now) }
 
   // Until then it only warns, which doesn't move the deadline.
   claim if not has_closed(old self, self) {

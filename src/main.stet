@@ -7,7 +7,7 @@ import server/listener
 import ./contest { Contest }
 import ./game { Game }
 import ./seat_key { SeatKey }
-import ./state { Shared }
+import ./state { Shared, State }
 import ./talk
 
 // Secret orders are read only by the methods that secrecy.stet covers.
@@ -25,6 +25,16 @@ claim never uses Game.order_billboard except [Contest.play, Contest.close_round]
 
 // A key is spelled out only as its game begins.
 claim never uses SeatKey.expose except [Contest.announce_start]
+
+// A game is told the time as it is when its own change runs. A reading that was taken earlier, or
+// for another game, can be seconds old on a busy server.
+claim before Contest.ring_alarm(now: now) inside State.ring_alarm { is_fresh(now) }
+claim before Contest.play(now: now) inside State.run { is_fresh(now) }
+claim before Contest.rejoin(now: now) inside State.run { is_fresh(now) }
+claim before Contest.quit(now: now) inside State.leave { is_fresh(now) }
+claim before Contest.cut_off(now: now) inside State.leave { is_fresh(now) }
+
+spec fn is_fresh(now: MonotonicTime) -> Bool { last Clock.monotonic returned now }
 
 data Options is cli.Cli {
   listen: net.Address,  // where players connect
