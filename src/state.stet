@@ -215,7 +215,7 @@ pub fn keep_time() {
     )
     for id in due {
       tasks.isolated(
-        () => shared_state.change(Shared, (state, tx) => state.ring_alarm(edit tx, id, now))
+        () => shared_state.change(Shared, (state, tx) => state.ring_alarm(edit tx, id))
       ) catch why {
         Log.line("a game's clock failed: {why}")
       }
@@ -223,8 +223,8 @@ pub fn keep_time() {
   }
 }
 
-fn State.ring_alarm(edit self, edit tx: Tx, id: ContestId, now: MonotonicTime) {
+fn State.ring_alarm(edit self, edit tx: Tx, id: ContestId) {
   edit due = @contests.get_to_edit(id) else return  // Its players may have just finished it.
-  due.ring_alarm(edit @mail, edit tx, now)
+  due.ring_alarm(edit @mail, edit tx, Clock.monotonic())
   if due.is_over() { @dissolve(edit tx, id) }
 }

@@ -100,7 +100,7 @@ fn State.act(edit self, edit clients: List<ClientId>, who: OneOfThree, action: A
     :quit => @run_line(client, "quit")
     :stall => {
       _ = tasks.sleep(110s)
-      for id in @contests.keys() { @ring_alarm(edit tx, id, Clock.monotonic()) }
+      for id in @contests.keys() { @ring_alarm(edit tx, id) }
     }
   }
 }
@@ -296,7 +296,7 @@ test "however three players come and go, each round waits for just those that it
       }
       :wait(tens) => for _ in 0..tens {
         _ = tasks.sleep(10s)
-        state.ring_alarm(edit tx, id, Clock.monotonic())
+        state.ring_alarm(edit tx, id)
         model.pass_ten_seconds()
       }
     }
