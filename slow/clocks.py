@@ -4,6 +4,7 @@
     stet build && slow/clocks.py tmp/main
 """
 import asyncio
+import resource
 import subprocess
 import sys
 from collections import Counter
@@ -67,6 +68,24 @@ async def many_clocks_run_out_together(port):
     await expect_of_each_bob(await start_clocks(port, 400), play, (TOO_LATE, ACCEPTED))
 
 
+async def a_flood_delays_every_line(port):
+    """With 2,000 connections scouting, a line can wait for over three seconds to be read."""
+    flooders = [
+        await connect(port, f"join flooder flood{room}\nrobot\nstart\ndone", "BUILDING")
+        for room in range(2000)
+    ]
+    games = await start_clocks(port, 10)
+    await asyncio.sleep(115)
+    for flooder in flooders:
+        flooder.say("scout 60\n" * 300)
+
+    async def play(bob):
+        await bob.next_line("Time's up.")
+        return await bob.finish_turn()
+
+    await expect_of_each_bob(games, play, TOO_LATE)
+
+
 async def on_a_new_server(check):
     command = [sys.argv[1], "--listen", "127.0.0.1:0", "--seed", "1"]
     server = subprocess.Popen(command, stdout=subprocess.PIPE, text=True)
@@ -78,4 +97,7 @@ async def on_a_new_server(check):
         server.kill()
 
 
-asyncio.run(on_a_new_server(many_clocks_run_out_together))
+_, most_files = resource.getrlimit(resource.RLIMIT_NOFILE)
+resource.setrlimit(resource.RLIMIT_NOFILE, (most_files, most_files))
+for check in [many_clocks_run_out_together, a_flood_delays_every_line]:
+    asyncio.run(on_a_new_server(check))

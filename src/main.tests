@@ -1,6 +1,8 @@
 // These tests run the real main on a simulated network and clock.
 import tasks
-import server/scenarios { checkpoint, close, send_sigterm, wait, write_bytes }
+import server/scenarios {
+  checkpoint, close, main_host, send_sigterm, wait, write_bytes, write_bytes_until,
+}
 
 fn with_server(scenario: fn()) {
   scenarios.run(main, settings: ["--listen", "127.0.0.1:8090", "--seed", "1"], scenario)
@@ -255,6 +257,33 @@ test "a quiet rival gets two minutes from when I'm done, and their orders still 
     expect send("bob", "done\n") == "Sorry, that round has just closed, and this is a new one.\n"
     wait(10m)
     expect receive("bob") == ""
+    expect send("bob", "done\n").starts_with("bob is done.")
+  })
+}
+
+// Sends text, and returns all that arrives until it has a whole line with `awaited` in it.
+fn send_until(connection: Str, text: Str, awaited: Str) -> Text {
+  write_bytes_until(connection, text, 10m, reply => {
+    reply.bytes().utf8_lossy().cut_text(awaited).1 is some(rest) and rest.has('\n')
+  })
+    .bytes()
+    .utf8_lossy()
+}
+
+const too_late: Text = "Sorry, that round has just closed, and this is a new one.\n"
+
+// Returns as bob gets `Time's up.`
+fn run_out_bobs_clock() {
+  start_duel("ann", "bob")
+  _ = send("ann", "done\n")
+  expect send_until("bob", "", "Time's up.").contains("=== SOLD ===")
+}
+
+test "a late done is refused, even if the server takes five seconds to read it" with scenarios {
+  with_server(() => {
+    run_out_bobs_clock()
+    main_host().pause(5s)
+    expect send_until("bob", "done\n", "") == too_late
     expect send("bob", "done\n").starts_with("bob is done.")
   })
 }
