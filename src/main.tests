@@ -261,11 +261,9 @@ test "a quiet rival gets two minutes from when I'm done, and their orders still 
   })
 }
 
-// Sends text, and returns all that arrives until it has a whole line with `awaited` in it.
-fn send_until(connection: Str, text: Str, awaited: Str) -> Text {
-  write_bytes_until(connection, text, 10m, reply => {
-    reply.bytes().utf8_lossy().cut_text(awaited).1 is some(rest) and rest.has('\n')
-  })
+// Like `send`, for a reply that may take minutes.
+fn send_until(connection: Str, text: Str, is_complete: fn(Str) -> Bool) -> Text {
+  write_bytes_until(connection, text, 5m, reply => is_complete(reply.bytes().utf8_lossy()))
     .bytes()
     .utf8_lossy()
 }
@@ -276,14 +274,42 @@ const too_late: Text = "Sorry, that round has just closed, and this is a new one
 fn run_out_bobs_clock() {
   start_duel("ann", "bob")
   _ = send("ann", "done\n")
-  expect send_until("bob", "", "Time's up.").contains("=== SOLD ===")
+  expect send_until("bob", "", seen => seen.contains("Time's up.")).contains("=== SOLD ===")
 }
 
 test "a late done is refused, even if the server takes five seconds to read it" with scenarios {
   with_server(() => {
     run_out_bobs_clock()
     main_host().pause(5s)
-    expect send_until("bob", "done\n", "") == too_late
+    expect send_until("bob", "done\n", seen => seen != "") == too_late
+    expect send("bob", "done\n").starts_with("bob is done.")
+  })
+}
+
+type UnderThreeSeconds = Int where 0 <= it <= 28  // tenths of a second
+
+test "however the server stalls, a done is refused for three seconds after time is up" (
+  stall_at: UnderThreeSeconds,
+  stall_tenths: u8,
+  done_at: UnderThreeSeconds,
+  lines_ahead: u8,
+) with scenarios {
+  with_server(() => {
+    run_out_bobs_clock()
+    lines = "bid 20 1\n".repeat(lines_ahead % 4) + "done\n"
+    (_, reply) = tasks.all(
+      () => {
+        _ = tasks.sleep(100ms * stall_at)
+        main_host().pause(100ms * stall_tenths)
+      },
+      () => {
+        _ = tasks.sleep(100ms * done_at)
+        send_until("bob", lines, seen => seen.count("\n") >= lines.count("\n"))
+      },
+    )
+
+    expect reply.ends_with(too_late)
+    wait(30s)
     expect send("bob", "done\n").starts_with("bob is done.")
   })
 }
