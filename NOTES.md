@@ -19,6 +19,7 @@
 13. Travelers never see through a billboard.
 14. `report` gives me exactly what I was sent when the last day ended, or would have been sent.
 15. Asking for a report changes nothing in the game, and sends nobody else anything.
+16. For three seconds after my game is sent `Time's up.`, my `done` is refused, however busy the server is.
 
 ## Other rules
 - It's a statue's tip that has to show, and a sight line that grazes something is blocked.
@@ -41,7 +42,7 @@
 - Mascots go by the order of joining: lobster, pumpkin, boot, teapot.
 - A room starts its game when a fourth player or robot joins, and is then free for others. Anyone in a room may add a robot or start.
 - Names of players and rooms are 1 to 12 ASCII letters or digits. All input is read in lower case.
-- For three seconds after the clock closes a round, `done` is refused, since it was probably meant for that round.
+- Rule 16's three seconds count from when `Time's up.` is written to my connection. A busy server can't tell when a line arrived, so they last until none of my lines is waiting, and a slightly later `done` may be refused too. For someone who rejoins afterward, they count from when the round closed.
 - Someone is cut off when their connection ends in any way but their own `quit`, even if the server closes it, or it breaks before their `quit` is read. Having a connection replaced by a rejoin is neither way of leaving.
 - The two minutes count from the last time that someone was cut off, and a round that opens exactly two minutes later doesn't wait for them.
 - Someone who types `quit` is sent `Drive safely.` and nothing more, even if that closes the round. If it doesn't, the clock stays as it was, so a game that everyone quits before any `done` stays where it is.

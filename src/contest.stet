@@ -20,7 +20,7 @@ const turn_time = 2m
 const warning_time = 20s
 
 // A `done` that arrives this soon after the clock ran out was meant for the round that closed.
-const late_done_time = 3s
+pub const late_done_time = 3s
 
 // A round that opens less than this long after someone was cut off still waits for them.
 const grace_time = 2m
@@ -307,7 +307,8 @@ fn Contest.finish_turn(
   now: MonotonicTime,
 ) fails Refusal {
   // A `done` is refused if the clock has just closed a round, and otherwise only if it's a repeat.
-  spec is_late = (old @countdown) is :ran_out(closed) and now - closed < 3s
+  spec is_late =
+    ((old @countdown) is :ran_out(closed) and now - closed < 3s) or (old mail).is_time_up(client)
   claim if is_late { fails }
   claim if fails {
     is_repeat = any each in old @people { each.client() == client and each.attention is :done }
@@ -339,7 +340,8 @@ fn Contest.finish_turn(
       and any each in @people { each.attention is :thinking }
   }
 
-  if @countdown is :ran_out(at) and now - at < late_done_time {
+  // The countdown covers someone who has rejoined since, and so wasn't sent `Time's up.`
+  if mail.is_time_up(client) or (@countdown is :ran_out(at) and now - at < late_done_time) {
     fail because("that round has just closed, and this is a new one.")
   }
 
@@ -394,7 +396,12 @@ pub fn Contest.ring_alarm(edit self, edit mail: Mail, edit tx: Tx, now: Monotoni
     == (old @countdown is :running(deadline, true) and now >= deadline)
 
   claim if has_closed(old self, self) { starts_afresh(old @people, @people, now) }
+
+  // If another round follows, a `done` is now late, from anyone who's here or who rejoins.
   claim if has_closed(old self, self) { @countdown == :ran_out(now) }
+  claim if has_closed(old self, self) and not @is_over() {
+    every client in @clients() { mail.outbox_of(client)?.time_up == :queued }
+  }
 
   // Until then it only warns, which doesn't move the deadline.
   claim if not has_closed(old self, self) {
@@ -415,6 +422,7 @@ pub fn Contest.ring_alarm(edit self, edit mail: Mail, edit tx: Tx, now: Monotoni
     mail.send_to_all(edit tx, @clients(), "Time's up.")
     @close_round(edit mail, edit tx, now)
     @countdown = :ran_out(now)
+    if not @is_over() { mail.begin_time_up(@clients()) }
   }
 }
 

@@ -8,8 +8,12 @@ const arrived = tasks.Notify.new()
 
 pub type ClientId = distinct Int
 
+// A `Time's up.` is `queued` until it's collected. It's then `recent` until the connection has run
+// every line that may have arrived in the three seconds after it was written.
+pub type TimeUp = queued | recent | past
+
 // If `is_last` is set, the connection ends once `text` is sent.
-pub data Outbox { text: Text = "", is_last: Bool = false }
+pub data Outbox { text: Text = "", is_last: Bool = false, time_up: TimeUp = :past }
 
 pub type Mail { outboxes: Table<ClientId, Outbox> = Table(), opened: Int = 0 }
 
@@ -68,8 +72,25 @@ pub fn Mail.is_waiting_for(self, client: ClientId) -> Bool {
 
 pub fn Mail.collect(edit self, client: ClientId) -> Outbox {
   edit outbox = @outboxes.at_to_edit(client)
-  Outbox { text: replace(edit outbox.text, ""), is_last: outbox.is_last }
+  time_up = outbox.time_up
+  if time_up is :queued { outbox.time_up = :recent }
+  Outbox { text: replace(edit outbox.text, ""), is_last: outbox.is_last, time_up }
 }
+
+// Notes that these clients' outboxes hold a `Time's up.`
+pub fn Mail.begin_time_up(edit self, clients: [ClientId]) {
+  claim every client in clients { @outbox_of(client)?.time_up == :queued }
+
+  for client in clients { @outboxes.at_to_edit(client).time_up = :queued }
+}
+
+// A newer one that's still queued has its own three seconds to come.
+pub fn Mail.end_time_up(edit self, client: ClientId) {
+  edit outbox = @outboxes.at_to_edit(client)
+  if outbox.time_up is :recent { outbox.time_up = :past }
+}
+
+pub fn Mail.is_time_up(self, client: ClientId) -> Bool { @outboxes.at(client).time_up is not :past }
 
 test "a client that never reads is cut off, and its outbox stops growing" {
   var mail = Mail(), tx = Tx.for_test()

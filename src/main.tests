@@ -314,6 +314,59 @@ test "however the server stalls, a done is refused for three seconds after time 
   })
 }
 
+test "a done that's finished after the three seconds counts, even if it was begun in them"
+    with scenarios {
+  with_server(() => {
+    run_out_bobs_clock()
+    expect send("bob", "do") == ""
+    wait(2s)
+    expect send("bob", "ne\n").starts_with("bob is done.")
+  })
+}
+
+test "in the three seconds, news still comes and a connection still ends as usual" with scenarios {
+  is_too_long = each(false, true)
+  with_server(() => {
+    run_out_bobs_clock()
+    _ = receive("ann")
+    if is_too_long {
+      expect send("bob", "x".repeat(300)) == "That line is too long. Goodbye.\n"
+    } else {
+      close("bob")
+    }
+
+    expect receive("ann") == "bob was cut off, and may be back.\n"
+  })
+}
+
+test "the clock doesn't count as input from a quiet player" with scenarios {
+  with_server(() => {
+    run_out_bobs_clock()
+    wait(28m + 10s)
+    expect receive("bob").ends_with("You've been quiet for too long. Goodbye.\n")
+  })
+}
+
+test "a rejoin doesn't shorten or lengthen the three seconds" with scenarios {
+  with_server(() => {
+    key = start_ann_and_bob()
+    _ = send("ann", "done\n") + send_until("bob", "", seen => seen.contains("Time's up."))
+    wait(2s)
+    expect send("bob-again", key + "done\n").ends_with(too_late)
+    wait(1s)
+    expect send("bob-again", "done\n").starts_with("bob is done.")
+  })
+}
+
+test "a game that the clock ends doesn't make a done late in my next one" with scenarios {
+  with_server(() => {
+    start_duel("ann", "bob")
+    for _ in 0..9 { _ = finish_round() }
+    _ = send("ann", "done\n") + send_until("bob", "", seen => seen.contains("play again"))
+    expect send("bob", "join bob\nrobot\nstart\ndone\n").contains("DAY 1 OF 5: BUILDING")
+  })
+}
+
 test "a round that ends early stops its clock" with scenarios {
   with_server(() => {
     start_duel("ann", "bob")

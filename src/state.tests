@@ -3,6 +3,37 @@ fn State.run_line(edit self, client: ClientId, line: Str) {
   @run(edit tx, client, command.parse(line)) catch _ {}
 }
 
+// What a connection does in the three seconds after it's sent `Time's up.`
+fn State.catch_up(edit self, client: ClientId) {
+  if @mail.is_time_up(client) { _ = @mail.collect(client) }
+  @mail.end_time_up(client)
+}
+
+test "a done is late until its connection has caught up with every Time's up, however long it takes" {
+  var state = State { fixed_seed: 1 }, tx = Tx.for_test()
+  ann = state.connect(edit tx)
+  bob = state.connect(edit tx)
+  state.run_line(ann, "join ann")
+  for line in ["join bob", "start"] { state.run_line(bob, line) }
+  late = because("that round has just closed, and this is a new one.")
+  for _ in 0..2 {
+    state.run(edit tx, ann, :move(:done))
+    _ = tasks.sleep(2m)
+    for _ in 0..2 { state.ring_alarm(edit tx, ContestId(1)) }
+    _ = tasks.sleep(1m)
+    state.catch_up(ann)
+
+    // The second time around, this is the end of the earlier one.
+    state.mail.end_time_up(bob)
+    expect state.run(edit tx, bob, :move(:done)) fails late
+    _ = state.mail.collect(bob)
+    expect state.run(edit tx, bob, :move(:done)) fails late
+  }
+
+  state.mail.end_time_up(bob)
+  state.run(edit tx, bob, :move(:done))
+}
+
 test "only the newest deserted games are kept" {
   var state = State { fixed_seed: 1 }, tx = Tx.for_test()
   for _ in 0..max_deserted + 2 {
@@ -100,6 +131,7 @@ fn State.act(edit self, edit clients: List<ClientId>, who: OneOfThree, action: A
     :quit => @run_line(client, "quit")
     :stall => {
       _ = tasks.sleep(110s)
+      for each in clients { @catch_up(each) }
       for id in @contests.keys() { @ring_alarm(edit tx, id) }
     }
   }
@@ -138,7 +170,7 @@ test "whatever three visitors do, a key is told once, and news stays in its room
     after = clients.map(client => state.place_for(client))
     var hung_up = List<OneOfThree>()
     for other, client in clients {
-      mail.Outbox { text, is_last } = state.mail.collect(client)
+      mail.Outbox { text, is_last, time_up: _ } = state.mail.collect(client)
       all_mail.add(text)
       if is_last { hung_up.push(other) }
       is_beside = [before[who], after[who]].any(place => {
@@ -261,7 +293,9 @@ test "however three players come and go, each round waits for just those that it
   model.news.push(model.title())
   for (who, step) in steps {
     for client in clients {
-      if client is some(reader) { expect state.round_news(reader) == model.news }
+      reader = client else continue
+      expect state.round_news(reader) == model.news
+      if model.timed_out_at != model.now { state.catch_up(reader) }
     }
 
     model.news.clear()

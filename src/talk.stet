@@ -4,6 +4,7 @@ import shared_state
 import tasks
 import server/listener
 import ./command
+import ./contest { late_done_time }
 import ./mail { ClientId }
 import ./state { Shared }
 
@@ -29,18 +30,45 @@ fn disconnect(client: ClientId) {
 
 pub fn handle_connection(edit connection: listener.Connection) {
   visit = Visit { client: shared_state.change(Shared, (state, tx) => state.connect(edit tx)) }
+  var late_until = Clock.monotonic()
   loop {
     outbox = shared_state.change(Shared, (state, _) => state.mail.collect(visit.client))
     connection.send(outbox.text)
     if outbox.is_last { return }
 
+    if outbox.time_up is :queued {
+      connection.flush()
+      late_until = Clock.monotonic() + late_done_time
+    }
+
     connection.mark_idle()
+    if outbox.time_up is not :past { wait_out_time_up(edit connection, visit.client, late_until) }
     line = connection.read_line_or(
       max_line_size,
       mail.bell(visit.client),
-      () => shared_state.read(Shared, state => state.mail.is_waiting_for(visit.client)),
+      () => has_mail(visit.client),
     ) else continue
     if not line.trim().is_empty() { run_line(visit.client, line) }
+  }
+}
+
+fn has_mail(client: ClientId) -> Bool {
+  shared_state.read(Shared, state => state.mail.is_waiting_for(client))
+}
+
+// Returns once there's a line to read or mail to send, or the time for a late `done` is over. A
+// busy server can't tell when a line arrived, so that time lasts until no line is left waiting.
+fn wait_out_time_up(edit connection: listener.Connection, client: ClientId, ends: MonotonicTime) {
+  while not connection.buffered().has('\n') and connection.buffered_size() <= max_line_size {
+    left = ends - Clock.monotonic()
+    if left > 0s {
+      event = connection.wait_for_more_input_or(mail.bell(client), left, () => has_mail(client))
+      if event is :condition_met { return }
+    } else if Net.peek(connection.socket) is :quiet {
+      return shared_state.change(Shared, (state, _) => state.mail.end_time_up(client))
+    } else {
+      connection.fill_buffer()
+    }
   }
 }
 
