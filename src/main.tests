@@ -480,13 +480,13 @@ test "someone who comes back during a round is waited for again" with scenarios 
   })
 }
 
-test "a deserted game waits for its player, and its key ends with it" with scenarios {
+test "a deserted game waits for its player, and then its key gets the ending" with scenarios {
   with_server(() => {
     key = rejoin_line(send("ann", "join ann\nrobot\nstart\ndone\nquit\n"))
     wait(1h)
     expect send("again", key).contains("DAY 1 OF 5: BUILDING")
-    expect send("again", "done\n".repeat(9)).contains("GAME OVER")
-    expect send("again", key) == "No game in progress has that key. Goodbye.\n"
+    ending = ending_in(send("again", "done\n".repeat(9)))
+    expect ending.contains("GAME OVER") and send("again", key) == ending
   })
 }
 
@@ -676,7 +676,7 @@ test "a quit leaves the round open for a third player, with the deadline that it
   })
 }
 
-test "a quit can end the game, and its keys with it" with scenarios {
+test "a quit can end the game, and then the key gets the ending" with scenarios {
   with_server(() => {
     key = start_ann_and_bob()
     for _ in 0..9 { _ = send("ann", "done\n") + send("bob", "done\n") }
@@ -687,7 +687,7 @@ test "a quit can end the game, and its keys with it" with scenarios {
     ending = receive("ann")
     expect ending.starts_with("bob has left.\n\n=== END OF DAY 5 ===\n")
     expect ending.ends_with("ann and bob share the win!\nType join NAME to play again.\n")
-    expect send("bob-again", key).ends_with("No game in progress has that key. Goodbye.\n")
+    expect send("bob-again", key).ends_with(ending_in(ending))
     expect send("ann", "join ann\n").starts_with("Waiting: ann.\n")
   })
 }
@@ -1107,5 +1107,96 @@ test "a report that races with the day's last done is refused before the evening
     mine = send("p0", "report\n")
     is_refused = reply.starts_with("Sorry, no day has ended yet.\n{mine}")
     expect is_refused or (reply.starts_with(mine) and reply.ends_with(mine))
+  })
+}
+
+// All from the blank line before the last day's report.
+fn ending_in(transcript: Str) -> Text {
+  heading = "\n=== END OF DAY 5 ===\n"
+  "{heading}{transcript.cut_text(heading).1 else panic("the transcript has no ending")}"
+}
+
+// Plays up to day 5's building round, and returns the lines that rejoin ann and bob.
+fn reach_the_last_round() -> (Text, Text) {
+  _ = send("ann", "join ann\n")
+  bobs_key = rejoin_line(send("bob", "join bob\nstart\nbid 45 50\n"))
+  anns_key = rejoin_line(send("ann", "bid 20 120\n"))
+  _ = finish_round()
+  _ = send("ann", "raise 20 30\n") + send("bob", "billboard 33 30\n")
+  for _ in 0..8 { _ = finish_round() }
+  (anns_key, bobs_key)
+}
+
+const bobs_last_day: Text = """
+
+  === END OF DAY 5 ===
+  ann sold 81 meals for $324, and spent $0 on building.
+  bob sold 76 meals for $304, and spent $0 on building.
+  43 travelers left hungry.
+  Your pumpkin at mile 45 sold 76 meals. It captured
+    eastbound: miles 20-44
+    westbound: miles 46-71\n
+  """
+
+test "if I'm away when the game ends, my key gets me my ending, as often as I ask" with scenarios {
+  last_words = each("done\n", "quit\n", "")
+  with_server(() => {
+    (anns_key, bobs_key) = reach_the_last_round()
+    _ = send("bob", last_words)
+    close("bob")
+    anns = ending_in(send_until("ann", "done\n", seen => seen.contains("play again")))
+    expect anns.contains("Your lobster at mile 20 sold 81 meals. It captured")
+    board = anns.cut_text("\n=== GAME OVER ===\n").1 else panic("an ending has the last board")
+    expect board.ends_with("""
+      >L< ann has $1734: 40 ft at mile 20.
+      (P) bob has $1660: 10 ft at mile 45.
+      ann wins!
+      Type join NAME to play again.\n
+      """)
+
+    _ = receive("bob")
+    for _ in 0..2 {
+      expect send("bob", bobs_key) == "{bobs_last_day}\n=== GAME OVER ===\n{board}"
+    }
+
+    for line in ["look\n", "report\n"] {
+      expect send("bob", line) == "Sorry, you need to join first. Type: join NAME\n"
+    }
+
+    expect send("bob", "join bob\n").starts_with("Waiting: bob.\n")
+    expect send("bob", bobs_key) == "Sorry, you've already joined.\n"
+    _ = send("bob", "robot\nstart\n")
+    expect send("bob", bobs_key) == "Sorry, you've already joined.\n"
+    expect receive("ann") == "" and send("ann", anns_key) == anns
+  })
+}
+
+test "only my own ending tells of my beaten billboard" with scenarios {
+  with_server(() => {
+    var anns_endings = List<Text>()
+    for is_beaten in [true, false] {
+      (anns_key, bobs_key) = reach_the_last_round()
+      _ = send("bob", if is_beaten { "billboard 10 10\ndone\n" } else { "done\n" })
+      close("bob")
+      _ = send("ann", "billboard 10 20\ndone\n")
+      anns_endings.push(send("ann", anns_key))
+      expect send("bob", bobs_key)
+          .contains("\nYour billboard at mile 10 wasn't built, since a rival's took the spot.\n")
+        == is_beaten
+    }
+
+    expect anns_endings[0] == anns_endings[1] and anns_endings[0].contains("ann has $1714")
+  })
+}
+
+test "a rejoin that races with the game's last done gets the ending once, either way"
+    with scenarios {
+  with_server(() => {
+    (_, key) = reach_the_last_round()
+    _ = send("bob", "done\n")
+    close("bob")
+    (_, reply) =
+      simulate(only: [], () => tasks.all(() => send("ann", "done\n"), () => send("bob", key)))
+    expect ending_in(reply) == send("bob", key) and reply.contains(bobs_last_day)
   })
 }

@@ -68,6 +68,46 @@ test "a game that ends as its last player quits doesn't push out a deserted one"
   expect state.contests.has(ContestId(1))
 }
 
+// Has a visitor type these lines after starting a game, and hang up. Returns the line that rejoins
+// them.
+fn State.visit(edit self, lines: [Str]) -> Text {
+  var tx = Tx.for_test()
+  client = @connect(edit tx)
+  for line in ["join ann", "robot", "start"] { @run_line(client, line) }
+  key = @contests.at(ContestId(@contests_started)).keys()[0]
+  for line in lines { @run_line(client, line) }
+  @disconnect(edit tx, client)
+  "rejoin {key.expose()}"
+}
+
+// What a new connection gets for this line.
+fn State.ask(edit self, line: Str) -> mail.Outbox {
+  var tx = Tx.for_test()
+  client = @connect(edit tx)
+  _ = @mail.collect(client)
+  @run_line(client, line)
+  reply = @mail.collect(client)
+  @disconnect(edit tx, client)
+  reply
+}
+
+test "endings are kept for the last thousand games to finish, whatever is deserted" {
+  var state = State { fixed_seed: 1 }
+  whole_game = List.filled(10, "done")
+  oldest = state.visit(whole_game)
+  ending = state.ask(oldest)
+  expect ending.text.contains("=== GAME OVER ===") and not ending.is_last
+
+  finished = List.filled_by(999, _ => state.visit(whole_game))
+  deserted = List.filled_by(1001, _ => state.visit([]))
+  wrong = mail.Outbox { text: "No game in progress has that key. Goodbye.\n", is_last: true }
+  expect state.ask(oldest) == ending and state.ask(deserted[0]) == wrong
+
+  _ = state.visit(whole_game)
+  expect state.ask(oldest) == wrong and state.ask(finished[0]) == ending
+  expect state.ask(deserted[1]).text.contains("DAY 1 OF 5: AUCTION")
+}
+
 test "on twenty seeds, three robots play to the end, and put up billboards" {
   var billboards = 0
   for seed in 0..20 {
