@@ -376,3 +376,64 @@ test "however three players come and go, each round waits for just those that it
     }
   }
 }
+
+// Plays up to the last round, in which each of three owners orders a billboard for the same mile.
+// Returns their connections and their keys.
+fn State.reach_the_last_round(edit self, billboards: [u8; 3]) -> (List<ClientId>, List<SeatKey>) {
+  var tx = Tx.for_test(), clients = List<ClientId>()
+  for seat in 0..3 {
+    clients.push(@connect(edit tx))
+    @run_line(clients[seat], "join p{seat}")
+  }
+
+  @run_line(clients[0], "start")
+  for seat, plot in [15, 20, 45] { @run_line(clients[seat], "bid {plot} 1") }
+  for _ in 0..9 {
+    for client in clients { @run_line(client, "done") }
+  }
+
+  for seat, client in clients {
+    @run_line(client, "billboard 10 {billboards[seat] % 4 * 10}")
+    _ = @mail.collect(client)
+  }
+
+  (clients, @contests.at(ContestId(@contests_started)).keys())
+}
+
+test "however players leave and the game ends, each key gets what its seat would have been sent" (
+  billboards: [u8; 3],
+  first_done: OneOfThree,
+  steps: [(OneOfThree, Step); 6],
+) {
+  var state = State { fixed_seed: 1 }, tx = Tx.for_test()
+  (stayers, _) = state.reach_the_last_round(billboards)
+  for client in stayers { state.run_line(client, "done") }
+  endings = stayers.map(client => {
+    sent = state.mail.collect(client).text
+    "{sent.trim_prefix(sent.cut_text("\n=== END OF DAY 5 ===").0)}"
+  })
+
+  (seated, keys) = state.reach_the_last_round(billboards)
+  var clients = copy seated
+  state.run_line(clients[first_done], "done")
+  for (who, step) in steps {
+    match step {
+      :done => state.run_line(clients[who], "done")
+      :drop => state.act(edit clients, who, :drop)
+      :quit => state.run_line(clients[who], "quit")
+      :rejoin => state.run_line(clients[who], "rejoin {keys[who].expose()}")
+      :wait(tens) => _ = tasks.sleep(10s * tens)
+    }
+  }
+
+  // If the round is still open, its clock ends the game.
+  for _ in 0..2 { state.act(edit clients, 0, :stall) }
+  were_hung_up = clients.map(client => state.mail.collect(client).is_last)
+  for seat in [0, 1, 2, 0] {
+    expect state.ask("rejoin {keys[seat].expose()}") == mail.Outbox { text: endings[seat] }
+  }
+
+  for at, client in clients {
+    expect state.mail.collect(client) == mail.Outbox { is_last: were_hung_up[at] }
+  }
+}
