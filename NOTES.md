@@ -20,6 +20,8 @@
 14. `report` gives me exactly what I was sent when the last day ended, or would have been sent.
 15. Asking for a report changes nothing in the game, and sends nobody else anything.
 16. For three seconds after my game is sent `Time's up.`, my `done` is refused, however busy the server is.
+17. While a finished game is kept, my key gets me exactly my own ending, and changes nothing.
+18. Neither a survey nor an ending tells me of a rival's secret orders.
 
 ## Other rules
 - It's a statue's tip that has to show, and a sight line that grazes something is blocked.
@@ -34,7 +36,7 @@
 - A robot chooses its raises first, and then a billboard out of the cash left, if it finds one that pays. It doesn't know which plots are still to come, so it can lose one to an auction.
 - The board's list of billboards and each owner's line break after the last comma that fits in 80 columns, and the rest is indented by four spaces.
 - An owner's captured stretches are the miles where a traveler who gets hungry there ends up at their diner.
-- `report` is refused for the first of these that applies: more than one word after it, no running game, a name that no owner in the game has, and no day ended yet. So day 5's report can't be read again.
+- `report` is refused for the first of these that applies: more than one word after it, no running game, a name that no owner in the game has, and no day ended yet. So day 5's report can be read again only in an ending.
 - The first auction has one plot more than there are owners. Later ones have one plot, or two with four owners. An unsold plot isn't offered again.
 - Of equal bids, the earlier wins, and a bid that's sent again counts as new, even for the same amount. Robots bid last. Losing bids are never shown.
 - Orders can be changed after `done`, until the round closes. `raise MILE 0` cancels a raise.
@@ -48,5 +50,5 @@
 - Someone who types `quit` is sent `Drive safely.` and nothing more, even if that closes the round. If it doesn't, the clock stays as it was, so a game that everyone quits before any `done` stays where it is.
 - A `done` still counts after its player has left.
 - Someone who leaves, either way, keeps their diners, their orders and their key. If they rejoin, the open round waits for them unless they had typed `done` in it.
-- Rejoining hangs up the seat's old connection, and drops any lines of its that are waiting. A wrong key hangs up the new one, and a key stops working when its game ends.
+- Rejoining hangs up the seat's old connection, and drops any lines of its that are waiting. A wrong key hangs up the new one, and so does the key of a game whose ending is no longer kept, or of a deserted game that was dropped.
 - A mistyped command is only refused, since people type by hand. A connection is closed for a line over 256 bytes, 30 minutes without input, or falling more than 64 KB behind.

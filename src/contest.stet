@@ -141,6 +141,19 @@ pub fn Contest.keys(self) -> List<SeatKey> { @people.map(person => person.key) }
 
 pub fn Contest.is_over(self) -> Bool { @game.board.phase is :over }
 
+// What each key gets from now on.
+pub fn Contest.endings(self) -> List<(SeatKey, Text)> {
+  require @is_over()
+
+  // Everyone has their own seat's, whether they're here or not.
+  claim @yesterday is some(last) and result.size == @people.size and every at, person in @people {
+    result[at] == (person.key, report.ending(last.value, @game.board, person.seat))
+  }
+
+  day = @yesterday else panic("a game ends with a day")
+  @people.map(person => (person.key, report.ending(day.value, @game.board, person.seat)))
+}
+
 fn Contest.position_of(self, client: ClientId) -> Int {
   @people.find_where(person => person.client() == client)
     else panic("the client plays in this game")

@@ -30,7 +30,8 @@ pub const rules: Text = """
   If you're cut off, the open round still waits for you, and so does any that
   opens in the next two minutes, until its clock runs out. If you type quit, no
   round waits for you. Either way, you keep your diners, your orders and your
-  key, and can rejoin until the game ends.
+  key, and can rejoin until the game ends. After that, rejoin shows you how it
+  ended, for as long as it's one of the last 1,000 games to finish.
 
   COMMANDS
     join NAME [ROOM]     wait for a game; friends can agree on a ROOM
@@ -44,7 +45,7 @@ pub const rules: Text = """
     raise MILE FEET      add height in secret; say it again to change it
     billboard MILE FEET  order a billboard in secret, or cancel it with 0 feet
     done                 finish your turn
-    rejoin KEY           take your seat again after being cut off or quitting
+    rejoin KEY           take your seat again, or see how your game ended
     help                 show this
     quit                 hang up, and let the others play on without you
   """

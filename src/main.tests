@@ -23,7 +23,7 @@ test "a visitor is greeted, forgiven a typo, and can quit" with scenarios {
     expect rules.contains("You start with $300.") and rules.contains("COMMANDS")
     expect rules.contains("If you're cut off") and rules.contains("If you type quit")
     expect rules.contains("scout FEET") and rules.contains("billboard MILE FEET")
-    expect rules.contains("report [NAME]")
+    expect rules.contains("report [NAME]") and rules.contains("see how your game ended")
     expect rules.lines().all(line => line.size <= 80)
 
     reply = write_bytes("ann", "quit\nhelp\n", 1s)

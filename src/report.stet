@@ -9,6 +9,8 @@ import ./traffic { Heading, Traveler }
 
 const line_width = 80
 
+pub const play_again: Text = "Type join NAME to play again."
+
 pub fn overview(board: Board) -> Text {
   var lines: List<Text> = ["", "=== {title(board)} ==="]
   lines.push(picture.panorama(board.road, board.plots.filter(plot => board.is_for_sale(plot))))
@@ -129,12 +131,25 @@ pub fn evening(day: Day, reader: Seat, owner: Seat) -> Text {
   }
 }
 
+// All that `reader` is sent as the game's last day ends.
+pub fn ending(day: Day, board: Board, reader: Seat) -> Text {
+  "{evening(day, reader, owner: reader)}\n{overview(board)}\n{play_again}"
+}
+
 // Whoever's side it's from, a report tells nothing of a rival's billboard that wasn't built.
 pub proof fn beaten_billboards_stay_secret(a: Day, b: Day, reader: Seat, owner: Seat) {
   require identical(a, Day { ..b, lost_miles: a.lost_miles })
   require a.lost_miles[reader] == b.lost_miles[reader]
 
   claim evening(a, reader, owner) == evening(b, reader, owner)
+}
+
+// Nor does an ending.
+pub proof fn endings_keep_secrets(a: Day, b: Day, board: Board, reader: Seat) {
+  require identical(a, Day { ..b, lost_miles: a.lost_miles })
+  require a.lost_miles[reader] == b.lost_miles[reader]
+
+  claim ending(a, board, reader) == ending(b, board, reader)
 }
 
 // The day's results, the stretches of road that `owner` captured, and the billboards that come

@@ -1,6 +1,6 @@
 // The state that all connections share. A change runs on a draft, so a command that's refused or
 // that panics leaves everything as it was.
-import shared_state { KeyQueue, SharedState, Table, Tx, Visitor }
+import shared_state { KeyQueue, Queue, SharedState, Table, Tx, Visitor }
 import tasks
 import ./board { min_owners }
 import ./command { Command }
@@ -8,11 +8,15 @@ import ./contest { Contest }
 import ./help
 import ./mail { ClientId, Mail }
 import ./refusal { Refusal, because }
+import ./report
 import ./room { Name, Room }
 import ./seat_key { SeatKey }
 
 // Games that everyone has left are kept for them to rejoin. Past this many, the oldest is dropped.
 const max_deserted = 1000
+
+// Endings are kept for this many games, which are the last to finish.
+const max_finished = 1000
 
 pub shared port Shared = SharedState<State>
 
@@ -30,6 +34,8 @@ pub type State {
   contests: Table<ContestId, Contest> = Table(),
   keys: Table<SeatKey, ContestId> = Table(),
   deserted: KeyQueue<ContestId> = KeyQueue(),
+  endings: Table<SeatKey, Text> = Table(),
+  finished: Queue<List<SeatKey>> = Queue(),  // the keys in `endings`, by game and oldest first
   contests_started: Int = 0,
   fixed_seed: Int?,
 }
@@ -41,6 +47,8 @@ fn State.visit_tables(edit self, edit visitor: Visitor) {
   @contests.visit(edit visitor)
   @keys.visit(edit visitor)
   @deserted.visit(edit visitor)
+  @endings.visit(edit visitor)
+  @finished.visit(edit visitor)
 }
 
 // With a `fixed_seed`, every game has the same hills, plots and travelers.
@@ -78,9 +86,9 @@ fn State.leave(edit self, edit tx: Tx, client: ClientId, departure: Departure) {
       }
 
       if played.is_over() {
-        @dissolve(edit tx, id)
+        @finish(edit tx, id)
       } else if played.clients().is_empty() {
-        @desert(edit tx, id)
+        @desert(id)
       }
     }
     none => {}
@@ -117,13 +125,25 @@ pub fn State.run(edit self, edit tx: Tx, client: ClientId, command: Command) fai
     :move(move) => {
       id = @contest_of(client)
       @contests.at_to_edit(id).play(edit @mail, edit tx, client, move, Clock.monotonic())
-      if @contests.at(id).is_over() { @dissolve(edit tx, id) }
+      if @contests.at(id).is_over() { @finish(edit tx, id) }
     }
   }
 }
 
 fn State.rejoin(edit self, edit tx: Tx, client: ClientId, key: SeatKey) fails Refusal {
+  // A kept ending goes to anyone who has its key and hasn't joined. All else stays as it was.
+  claim if (old @endings).get(key) is some(kept) {
+    succeeds == not (old @places).has(client) and (fails or Mail.send(_, _, client, kept) called)
+  }
+
+  claim if (old @endings).has(key) {
+    identical(self, State { ..old self, mail: @mail }) and every other: ClientId {
+      other == client or @mail.outbox_of(other) == (old @mail).outbox_of(other)
+    }
+  }
+
   @refuse_if_placed(client)
+  if @endings.get(key) is some(ending) { return @mail.send(edit tx, client, ending) }
   id = @keys.get(key)
     else return @mail.send_last(edit tx, client, "No game in progress has that key. Goodbye.")
 
@@ -138,20 +158,28 @@ fn State.rejoin(edit self, edit tx: Tx, client: ClientId, key: SeatKey) fails Re
   @deserted.remove(id)
 }
 
-fn State.desert(edit self, edit tx: Tx, id: ContestId) {
+fn State.desert(edit self, id: ContestId) {
   @deserted.push_back(id)
-  if @deserted.size() > max_deserted and @deserted.first() is some(oldest) {
-    @dissolve(edit tx, oldest)
-  }
+  if @deserted.size() > max_deserted and @deserted.first() is some(oldest) { @forget(oldest) }
 }
 
-// Forgets a game, which frees its players to join another.
-fn State.dissolve(edit self, edit tx: Tx, id: ContestId) {
+// Frees the players of a game that's over to join another, and keeps only its endings.
+fn State.finish(edit self, edit tx: Tx, id: ContestId) {
   for client in @contests.at(id).clients() {
     @places.remove(client)
-    @mail.send(edit tx, client, "Type join NAME to play again.")
+    @mail.send(edit tx, client, report.play_again)
   }
 
+  for (key, ending) in @contests.at(id).endings() { @endings.put(key, ending) }
+  @finished.push_back(@contests.at(id).keys())
+  if @finished.size() > max_finished and @finished.pop_front() is some(oldest) {
+    for key in oldest { @endings.remove(key) }
+  }
+
+  @forget(id)
+}
+
+fn State.forget(edit self, id: ContestId) {
   for key in @contests.at(id).keys() { @keys.remove(key) }
   @deserted.remove(id)
   @contests.remove(id)
@@ -226,5 +254,5 @@ pub fn keep_time() {
 fn State.ring_alarm(edit self, edit tx: Tx, id: ContestId) {
   edit due = @contests.get_to_edit(id) else return  // Its players may have just finished it.
   due.ring_alarm(edit @mail, edit tx, Clock.monotonic())
-  if due.is_over() { @dissolve(edit tx, id) }
+  if due.is_over() { @finish(edit tx, id) }
 }

@@ -68,15 +68,18 @@ test "a game that ends as its last player quits doesn't push out a deserted one"
   expect state.contests.has(ContestId(1))
 }
 
-// Has a visitor type these lines after starting a game, and hang up. Returns the line that rejoins
-// them.
-fn State.visit(edit self, lines: [Str]) -> Text {
+// Two visitors play this many rounds of a game, and hang up. Returns a line that rejoins it.
+fn State.play_and_leave(edit self, rounds: Size) -> Text {
   var tx = Tx.for_test()
-  client = @connect(edit tx)
-  for line in ["join ann", "robot", "start"] { @run_line(client, line) }
+  clients = [@connect(edit tx), @connect(edit tx)]
+  for seat, client in clients { @run_line(client, "join p{seat}") }
+  @run_line(clients[0], "start")
   key = @contests.at(ContestId(@contests_started)).keys()[0]
-  for line in lines { @run_line(client, line) }
-  @disconnect(edit tx, client)
+  for _ in 0..rounds {
+    for client in clients { @run_line(client, "done") }
+  }
+
+  for client in clients { @disconnect(edit tx, client) }
   "rejoin {key.expose()}"
 }
 
@@ -93,18 +96,18 @@ fn State.ask(edit self, line: Str) -> mail.Outbox {
 
 test "endings are kept for the last thousand games to finish, whatever is deserted" {
   var state = State { fixed_seed: 1 }
-  whole_game = List.filled(10, "done")
-  oldest = state.visit(whole_game)
+  oldest = state.play_and_leave(rounds: 10)
   ending = state.ask(oldest)
   expect ending.text.contains("=== GAME OVER ===") and not ending.is_last
 
-  finished = List.filled_by(999, _ => state.visit(whole_game))
-  deserted = List.filled_by(1001, _ => state.visit([]))
+  finished = List.filled_by(999, _ => state.play_and_leave(rounds: 10))
+  deserted = List.filled_by(1001, _ => state.play_and_leave(rounds: 0))
   wrong = mail.Outbox { text: "No game in progress has that key. Goodbye.\n", is_last: true }
   expect state.ask(oldest) == ending and state.ask(deserted[0]) == wrong
 
-  _ = state.visit(whole_game)
+  _ = state.play_and_leave(rounds: 10)
   expect state.ask(oldest) == wrong and state.ask(finished[0]) == ending
+  expect state.endings.size() == 2 * 1000
   expect state.ask(deserted[1]).text.contains("DAY 1 OF 5: AUCTION")
 }
 

@@ -125,6 +125,28 @@ def a_cut_off_is_waited_for_and_a_quit_is_not():
     assert news == "bob has left.\n\n=== END OF DAY 1 ===\n", news
 
 
+def the_last_thousand_endings_are_kept():
+    """The same four connections play every game, so the endings mustn't count as their memory."""
+    players = [Player(f"twelvechars{seat}") for seat in range(4)]
+    games = []
+    for _ in range(1001):
+        for player in players:
+            player.say(f"join {player.name} endings")
+        openings = [player.read_until("Type: survey") for player in players]
+        key = re.search(r"rejoin \w+", openings[-1])[0]
+        for prompt in ["Type: survey"] * 9 + ["play again"]:
+            for player in players:
+                player.say("done")
+            sent = [player.read_until(prompt) for player in players]
+        games.append((key, sent[-1][sent[-1].index("\n=== END OF DAY 5") :]))
+
+    for key, ending in games[1:]:
+        players[0].say(key)
+        assert players[0].read_until("play again") == ending
+    players[0].say(games[0][0])
+    assert players[0].lines.read() == "No game in progress has that key. Goodbye.\n"
+
+
 def a_flood_that_never_reads_delays_nobody():
     flooder, other = Player("flooder"), Player("other")
     flooder.say("join flooder flood\nrobot\nstart" + "\nlook" * 10_000)
@@ -173,6 +195,7 @@ def on_a_new_server(*checks):
 on_a_new_server(
     many_games_at_once,
     a_cut_off_is_waited_for_and_a_quit_is_not,
+    the_last_thousand_endings_are_kept,
     a_flood_that_never_reads_delays_nobody,
 )
 
