@@ -951,6 +951,31 @@ const first_pumpkin: Text = """
     westbound: miles 46-71\n
   """
 
+test "a survey with no feet shows the height that I've ordered, and only to me" with scenarios {
+  with_server(() => {
+    _ = start_building()
+    _ = send("bob", "billboard 33 30\n")
+    bobs = send("bob", "survey 20\n")
+    expect bobs.starts_with("With a 10 ft lobster") and bobs.contains("sell 80 meals")
+    _ = send("ann", "raise 20 30\n")
+    expect send("bob", "survey 20\n") == bobs
+
+    ordered = send("ann", "survey 20\n")
+    expect ordered.starts_with("With a 40 ft lobster at mile 20, if no rival builds:\n")
+    expect ordered.contains("\nann would sell 96 meals today in all, for $384.\n")
+    expect ordered == send("ann", "survey 20 30\n")
+    for feet in [10, 0] {
+      other = send("ann", "survey 20 {feet}\n")
+      expect other.starts_with("With a {10 + feet} ft lobster") and other.contains("sell 80 meals")
+      expect other.cut_text("If it were raised").1 == ordered.cut_text("If it were raised").1
+    }
+
+    _ = send("ann", "raise 20 0\n")
+    canceled = send("ann", "survey 20\n")
+    expect canceled.starts_with("With a 10 ft lobster") and canceled.contains("sell 80 meals")
+  })
+}
+
 test "my report stays as I was sent it until another day ends, and nobody hears me ask"
     with scenarios {
   with_server(() => {
