@@ -440,3 +440,37 @@ test "however players leave and the game ends, each key gets what its seat would
     expect state.mail.collect(client) == mail.Outbox { is_last: were_hung_up[at] }
   }
 }
+
+test "whatever I've ordered, a survey of any statue with no feet is what the day then brings" (
+  orders: [(Bool, u8); 3],
+  billboard_mile: u8,
+  surveyed: OneOfThree,
+) {
+  var state = State { fixed_seed: 1 }, tx = Tx.for_test()
+  ann = state.connect(edit tx)
+  bob = state.connect(edit tx)
+  state.run_line(ann, "join ann")
+  for line in ["join bob", "start", "bid 45 1", "done"] { state.run_line(bob, line) }
+  for line in ["bid 20 1", "done", "done"] { state.run_line(ann, line) }
+  for _ in 0..2 { state.run_line(bob, "done") }
+  for line in ["bid 4 1", "done", "billboard {billboard_mile % 72} 40"] {
+    state.run_line(ann, line)
+  }
+
+  for (is_first, feet) in orders {
+    state.run_line(ann, "raise {if is_first { 20 } else { 4 }} {feet}")
+  }
+
+  (mile, owner) = [(20, "ann"), (4, "ann"), (45, "bob")][surveyed]
+  _ = state.mail.collect(ann)
+  state.run_line(ann, "survey {mile}")
+  forecast = state.mail.collect(ann).text
+  for client in [bob, ann] { state.run_line(client, "done") }
+  evening = state.mail.collect(ann).text
+
+  [_, _, height, ..] = forecast.words().list() else panic("a survey begins with the height")
+  holdings = evening.lines().first_where(line => line.contains(" {owner} has $")) else ""
+  expect holdings.contains(" {height} ft at mile {mile}")
+  meals = (forecast.cut_text(" would sell ").1 else "").cut(' ').0
+  expect evening.contains("\n{owner} sold {meals} meal")
+}
