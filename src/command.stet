@@ -19,7 +19,7 @@ pub type Command =
 pub type Move =
   | look
   | report(owner: Text?)
-  | survey(mile: Mile, feet: Size)
+  | survey(mile: Mile, feet: Size?)
   | scout(feet: Size)
   | bid(plot: Mile, dollars: Size)
   | raise(mile: Mile, feet: Size)
@@ -41,7 +41,7 @@ pub fn parse(line: [u8]) -> Command fails Refusal {
     ["report"] => :move(:report(none))
     ["report", owner] => :move(:report(owner))  // A robot's name isn't a Name.
     ["report", ..] => fail because("it goes: report, or report NAME")
-    ["survey", mile] => :move(:survey(parse_mile(mile), 0))
+    ["survey", mile] => :move(:survey(parse_mile(mile), none))
     ["survey", mile, feet] => :move(:survey(parse_mile(mile), parse_amount(feet.trim_prefix("+"))))
     ["survey", ..] => fail because("it goes: survey MILE, or survey MILE FEET")
     ["scout", feet] => :move(:scout(parse_amount(feet)))
@@ -76,7 +76,8 @@ expect parse([0xff, 0]) fails Refusal { .. }
 expect parse("join Ann") == :join("ann", "main")
 expect parse("join {each("robo-gus", "a\u{1b}c", "thirteenchars", "é")}") fails Refusal { .. }
 expect parse("bid 71 $40") == :move(:bid(71, 40))
-expect parse("survey 7") == :move(:survey(7, 0))
+expect parse("survey 7") == :move(:survey(7, none))
+expect parse("survey 7 0") == :move(:survey(7, 0))
 expect parse("raise 0 +5") == :move(:raise(0, 5))
 expect parse("billboard 33 30") == :move(:billboard(33, 30))
 

@@ -39,7 +39,8 @@ pub const rules: Text = """
     start                begin, with 2 to 4 owners
     look                 draw the highway
     report [NAME]        read the last day's report again, or from NAME's side
-    survey MILE [FEET]   see what a plot or a taller statue would capture
+    survey MILE [FEET]   see what a plot or a statue would capture, as you've
+                         ordered it, or raised by FEET instead
     scout FEET           find the miles where a billboard would win you meals
     bid MILE DOLLARS     bid in secret; bid again to change it, or 0 to withdraw
     raise MILE FEET      add height in secret; say it again to change it

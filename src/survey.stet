@@ -10,9 +10,9 @@ import ./traffic
 const table_step = 10
 const max_scouted = 5
 
-// Shows the statue at `mile` with `feet` more. On a plot that's for sale, it's a new one of
-// `seat`'s.
-pub fn report(board: Board, seat: Seat, plan: Plan, mile: Mile, feet: Size) -> Text fails Refusal {
+// Shows the statue at `mile` with `feet` more, or with none, as tall as `plan` makes it. On a plot
+// that's for sale, it's a new one of `seat`'s.
+pub fn report(board: Board, seat: Seat, plan: Plan, mile: Mile, feet: Size?) -> Text fails Refusal {
   var site = copy board.road
   if board.is_for_sale(mile) {
     site.spots[mile].roadside = :statue(Statue { owner: seat, height: first_height })
@@ -25,7 +25,8 @@ pub fn report(board: Board, seat: Seat, plan: Plan, mile: Mile, feet: Size) -> T
 
   if plan.billboard is some(sign) { site.put_up(sign.mile, sign.height) }
 
-  height = statue.height_with(feet)
+  ordered = plan.raises.first_where(raise => raise.mile == mile)?.to else statue.height
+  height = if feet is some(added) { statue.height_with(added) } else { ordered }
   table = price_table(board, site, mile, statue)
   site.raise(mile, height)
   meals = traffic.drive(site, board.travelers)[statue.owner]
