@@ -367,6 +367,33 @@ test "a game that the clock ends doesn't make a done late in my next one" with s
   })
 }
 
+test "after a pause past the deadline, the warning says 0 seconds, and still comes first"
+    with scenarios {
+  with_server(() => {
+    start_duel("ann", "bob")
+    _ = send("ann", "done\n") + receive("bob")
+    main_host().pause(130s)
+    wait(132s)
+    for player in ["ann", "bob"] {
+      expect receive(player).starts_with("This round closes in 0 seconds.\nTime's up.\n")
+    }
+  })
+}
+
+test "after a shorter pause, the warning says what's left, and the round closes on time"
+    with scenarios {
+  with_server(() => {
+    start_duel("ann", "bob")
+    _ = send("ann", "done\n")
+    wait(90s)
+    main_host().pause(20s)
+    wait(29s)
+    expect receive("ann") == "This round closes in 10 seconds.\n"
+    wait(2s)
+    expect receive("ann").starts_with("Time's up.\n")
+  })
+}
+
 test "a round that ends early stops its clock" with scenarios {
   with_server(() => {
     start_duel("ann", "bob")
