@@ -427,6 +427,13 @@ pub fn Contest.ring_alarm(edit self, edit mail: Mail, edit tx: Tx, now: Monotoni
     identical(self, Contest { ..old self, countdown: warned })
   }
 
+  // The warning gives the time that's really left, rounded up to a whole second, or else 0.
+  claim if old @countdown is :running(deadline, false) and now >= deadline - warning_time {
+    any time_left(told) returned text {
+      Mail.send_to_all(_, _, @clients(), text) called and is_rounded_up(told, deadline - now)
+    }
+  }
+
   if not @is_alarm_due(now) { return }
   if @countdown is :running(ends, false) {
     @countdown = :running(ends, true)
@@ -437,6 +444,11 @@ pub fn Contest.ring_alarm(edit self, edit mail: Mail, edit tx: Tx, now: Monotoni
     @countdown = :ran_out(now)
     if not @is_over() { mail.begin_time_up(@clients()) }
   }
+}
+
+spec fn is_rounded_up(told: Duration, left: Duration) -> Bool {
+  said = Duration.from_seconds(told.seconds())
+  if left <= 0s { said == 0s } else { said - 1s < left <= said }
 }
 
 fn Contest.close_round(edit self, edit mail: Mail, edit tx: Tx, now: MonotonicTime) {
