@@ -44,6 +44,7 @@
 - Mascots go by the order of joining: lobster, pumpkin, boot, teapot.
 - A room starts its game when a fourth player or robot joins, and is then free for others. Anyone in a room may add a robot or start.
 - Names of players and rooms are 1 to 12 ASCII letters or digits. All input is read in lower case.
+- The clock's warning rounds the time left up to a whole second, and says 0 if the deadline has passed. A round never closes by the clock without it, but the deadline doesn't move. The time that a rejoin is told is rounded down.
 - Rule 16's three seconds count from when `Time's up.` is written to my connection. A busy server can't tell when a line arrived, so they last until none of my lines is waiting, and a slightly later `done` may be refused too. For someone who rejoins afterward, they count from when the round closed.
 - Someone is cut off when their connection ends in any way but their own `quit`, even if the server closes it, or it breaks before their `quit` is read. Having a connection replaced by a rejoin is neither way of leaving.
 - The two minutes count from the last time that someone was cut off, and a round that opens exactly two minutes later doesn't wait for them.

@@ -5,6 +5,7 @@
 """
 import asyncio
 import resource
+import signal
 import subprocess
 import sys
 from collections import Counter
@@ -58,8 +59,10 @@ async def expect_of_each_bob(games, play, expected):
     assert replies == {expected: len(games)}, replies
 
 
-async def many_clocks_run_out_together(port):
+async def many_clocks_run_out_together(_server, port):
     async def play(bob):
+        await bob.next_line("closes in 120 seconds")
+        assert await bob.next_line("closes in") == "This round closes in 20 seconds.\n"
         await bob.next_line("Time's up.")
         late = await bob.finish_turn()
         await asyncio.sleep(4)
@@ -68,7 +71,7 @@ async def many_clocks_run_out_together(port):
     await expect_of_each_bob(await start_clocks(port, 400), play, (TOO_LATE, ACCEPTED))
 
 
-async def a_flood_delays_every_line(port):
+async def a_flood_delays_every_line(_server, port):
     """With 2,000 connections scouting, a line can wait for over three seconds to be read."""
     flooders = [
         await connect(port, f"join flooder flood{room}\nrobot\nstart\ndone", "BUILDING")
@@ -86,12 +89,28 @@ async def a_flood_delays_every_line(port):
     await expect_of_each_bob(games, play, TOO_LATE)
 
 
+async def the_server_is_paused(server, port):
+    """It's stopped from before the warning until after the deadline, and again as time is up."""
+    [(_, bob)] = await start_clocks(port, 1)
+    await bob.next_line("closes in 120 seconds")
+    server.send_signal(signal.SIGSTOP)
+    await asyncio.sleep(130)
+    server.send_signal(signal.SIGCONT)
+    assert await bob.next_line("") == "This round closes in 0 seconds.\n"
+    assert await bob.next_line("") == "Time's up.\n"
+
+    server.send_signal(signal.SIGSTOP)
+    asyncio.get_running_loop().call_later(5, server.send_signal, signal.SIGCONT)
+    await asyncio.sleep(1)
+    assert await bob.finish_turn() == TOO_LATE
+
+
 async def on_a_new_server(check):
     command = [sys.argv[1], "--listen", "127.0.0.1:0", "--seed", "1"]
     server = subprocess.Popen(command, stdout=subprocess.PIPE, text=True)
     try:
         port = int(server.stdout.readline().rpartition(":")[2])
-        await asyncio.wait_for(check(port), 400)
+        await asyncio.wait_for(check(server, port), 400)
         print(f"passed: {check.__name__}")
     finally:
         server.kill()
@@ -99,5 +118,5 @@ async def on_a_new_server(check):
 
 _, most_files = resource.getrlimit(resource.RLIMIT_NOFILE)
 resource.setrlimit(resource.RLIMIT_NOFILE, (most_files, most_files))
-for check in [many_clocks_run_out_together, a_flood_delays_every_line]:
+for check in [many_clocks_run_out_together, a_flood_delays_every_line, the_server_is_paused]:
     asyncio.run(on_a_new_server(check))

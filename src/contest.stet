@@ -437,7 +437,7 @@ pub fn Contest.ring_alarm(edit self, edit mail: Mail, edit tx: Tx, now: Monotoni
   if not @is_alarm_due(now) { return }
   if @countdown is :running(ends, false) {
     @countdown = :running(ends, true)
-    mail.send_to_all(edit tx, @clients(), time_left(warning_time))
+    mail.send_to_all(edit tx, @clients(), time_left(max(ends - now, 0s).round_up(1s)))
   } else {
     mail.send_to_all(edit tx, @clients(), "Time's up.")
     @close_round(edit mail, edit tx, now)

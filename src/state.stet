@@ -18,6 +18,10 @@ const max_deserted = 1000
 // Endings are kept for this many games, which are the last to finish.
 const max_finished = 1000
 
+// How often the clocks are checked. A sleep runs a little long, so with a whole second, the warning
+// would sometimes find under 19 seconds left.
+const tick = 500ms
+
 pub shared port Shared = SharedState<State>
 
 type ContestId = distinct Int
@@ -235,7 +239,7 @@ fn State.start(edit self, edit tx: Tx, room_name: Name) fails Refusal {
 
 // Runs the games' clocks until the server stops.
 pub fn keep_time() {
-  while tasks.sleep(1s) is :woke {
+  while tasks.sleep(tick) is :woke {
     now = Clock.monotonic()
     due = shared_state.read(
       Shared,
