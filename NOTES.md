@@ -1,7 +1,7 @@
 # Notes
 
 ## Open questions
-- Should `report NAME` say that a billboard wasn't built? That owner's own report does, but showing a rival that line would break rule 12, so it's left out. The asker's own such line is left out too, since it isn't part of that owner's side.
+None.
 
 ## Rules that must always hold
 1. A traveler chooses only a statue that's ahead and really visible from that spot.
