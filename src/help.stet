@@ -26,6 +26,11 @@ pub const rules: Text = """
      right past one that doesn't.
   In the picture, : is a hill, # a billboard, | a statue and $ a plot for sale.
 
+  THE CLOCK
+  A round closes when all are done, or two minutes after the first is. You're
+  warned of the time that's left. For three seconds after time is up, done is
+  refused, so that it can't end your next turn.
+
   LEAVING
   If you're cut off, the open round still waits for you, and so does any that
   opens in the next two minutes, until its clock runs out. If you type quit, no

@@ -22,6 +22,7 @@ test "a visitor is greeted, forgiven a typo, and can quit" with scenarios {
     rules = send("ann", "HELP\r\n")
     expect rules.contains("You start with $300.") and rules.contains("COMMANDS")
     expect rules.contains("If you're cut off") and rules.contains("If you type quit")
+    expect rules.contains("For three seconds after time is up")
     expect rules.contains("scout FEET") and rules.contains("billboard MILE FEET")
     expect rules.contains("report [NAME]") and rules.contains("see how your game ended")
     expect rules.lines().all(line => line.size <= 80)
