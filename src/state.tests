@@ -357,7 +357,8 @@ test "however three players come and go, each round waits for just those that it
       :quit => {
         client = clients[who].take() else continue
         state.run_line(client, "quit")
-        expect state.mail.collect(client) == mail.Outbox { text: "Drive safely.\n", is_last: true }
+        goodbye = state.mail.collect(client)
+        expect goodbye.text == "Drive safely.\n" and goodbye.is_last
         state.disconnect(edit tx, client)
         model.quit(who)
       }
