@@ -1,55 +1,56 @@
 # Notes
 
-## Open questions
-None.
-
 ## Rules that must always hold
-1. A traveler chooses only a statue that's ahead and really visible from that spot.
+1. A traveler chooses only a statue that's ahead and really visible from that spot, and so never one that a billboard hides.
 2. A hungry traveler commits to the first statue that comes into view, and to the nearer if two appear together.
 3. Each traveler buys at most one meal, and the money goes to the owner of the statue they chose.
 4. Raising a statue never shrinks the road it can be seen from.
-5. Nobody learns my bids or my building plans before the round closes.
-6. I pay only for what I asked for and got, and never more than I have.
-7. Nobody can play my seat, or hold up my game by going quiet.
+5. Until the round closes, nothing that a rival is sent depends on my bids, raises or billboard order, whatever they type and however anyone leaves. If my billboard isn't built, nobody else ever learns of it. Surveys and endings are no exception.
+6. I pay only for what I asked for and got, and never more than I have. I pay for my billboard exactly when it goes up, and it never replaces anything.
+7. Nobody can play my seat or hold up my game. However anyone goes quiet, leaves or comes back, I never wait longer than the round's clock once I'm done.
 8. If I'm cut off, no rival's command closes a round that I haven't finished, if it was open then or opened within the next two minutes. Only its clock does.
-9. However anyone leaves and comes back, I never wait longer than the round's clock once I'm done.
-10. Leaving, either way, tells nobody anyone's bids or plans before the round closes.
-11. A billboard never replaces anything, and I pay for mine exactly when it goes up.
-12. Until the round closes, nothing that a rival is sent depends on my billboard order, whatever they type. If it isn't built, nobody else ever learns of it.
-13. Travelers never see through a billboard.
-14. `report` gives me exactly what I was sent when the last day ended, or would have been sent.
-15. Asking for a report changes nothing in the game, and sends nobody else anything.
-16. For three seconds after my game is sent `Time's up.`, my `done` is refused, however busy the server is.
-17. While a finished game is kept, my key gets me exactly my own ending, and changes nothing.
-18. Neither a survey nor an ending tells me of a rival's secret orders.
+9. `report` gives me exactly what I was sent when the last day ended, or would have been sent. Asking for any report changes nothing in the game, and sends nobody else anything.
+10. For three seconds after my game is sent `Time's up.`, my `done` is refused, however busy the server is.
+11. While a finished game is kept, my key gets me exactly my own ending, and changes nothing.
 
 ## Other rules
-- It's a statue's tip that has to show, and a sight line that grazes something is blocked.
+**Rooms and connections**
+- A room starts its game when a fourth player or robot joins, and is then free for others. Anyone in a room may add a robot or start.
+- Names of players and rooms are 1 to 12 ASCII letters or digits. All input is read in lower case.
+- A mistyped command is only refused, since people type by hand. A connection is closed for a line over 256 bytes, 30 minutes without input, or falling more than 64 KB behind.
+
+**Sight**
+- A traveler's eye is 5 ft above the road, and they look once at each mile, starting where they get hungry. A statue at their own mile isn't ahead, and a sight line that grazes something is blocked.
 - Rule 4 is about that one raise. Another statue that's raised on the same day, or a new billboard, may still hide it, even if it's the same owner's.
-- A traveler's eye is 5 ft above the road, and they look once at each mile, starting where they get hungry. A statue at their own mile isn't ahead.
-- Each game starts with three billboards, 30 ft tall, which are never on a plot and so never come down. No billboard advertises a diner, or has an owner once it's up.
-- A mile is free if no statue or billboard stands there. Rivals' orders and future auctions don't matter, and an unsold plot is free.
-- Of several billboards for one mile, the tallest goes up. A tie goes to the owner who had less cash during the round, and then to the one who joined first, whether person or robot. The others still get their raises.
-- `billboard MILE 0` cancels an order for that mile. For any other mile, even one that isn't free, it changes nothing and shows your orders.
-- A billboard comes down, with no refund, when its mile comes up for sale, even if it went up the day before. Everyone is told after that day's report, from west to east. Someone who's away is told only if they type `report` before another day ends.
-- `scout` lists up to five miles, best first and westernmost first among equals. It counts your ordered raises but not your ordered billboard, and doesn't ask whether you can pay. `survey` counts both.
-- A robot chooses its raises first, and then a billboard out of the cash left, if it finds one that pays. It doesn't know which plots are still to come, so it can lose one to an auction.
-- The board's list of billboards and each owner's line break after the last comma that fits in 80 columns, and the rest is indented by four spaces.
-- An owner's captured stretches are the miles where a traveler who gets hungry there ends up at their diner.
-- `report` is refused for the first of these that applies: more than one word after it, no running game, a name that no owner in the game has, and no day ended yet. So day 5's report can be read again only in an ending.
+
+**Auctions and orders**
 - The first auction has one plot more than there are owners. Later ones have one plot, or two with four owners. An unsold plot isn't offered again.
 - Of equal bids, the earlier wins, and a bid that's sent again counts as new, even for the same amount. Robots bid last. Losing bids are never shown.
 - Orders can be changed after `done`, until the round closes. `raise MILE 0` cancels a raise.
 - Owners who tie for the most cash share the win. Statues count for nothing at the end.
+
+**Billboards**
+- Each game starts with three billboards, 30 ft tall, which are never on a plot and so never come down. No billboard advertises a diner, or has an owner once it's up.
+- Rivals' orders and future auctions don't keep a billboard off a mile, and nor does an unsold plot.
+- A tie between billboards goes by the cash that their owners had during the round, and treats people and robots alike. The losers still get their raises.
+- `billboard MILE 0` for a mile where you've ordered none, even one that isn't free, changes nothing and shows your orders.
+- A billboard comes down for an auction even if it went up the day before. Everyone is told at the end of that day's report, from west to east. Someone who's away is told only if they type `report` before another day ends.
+- `scout` lists the best mile first, and the westernmost first among equals. It counts your ordered raises but not your ordered billboard, and doesn't ask whether you can pay.
+- A robot chooses its raises first, and then a billboard out of the cash left, if it finds one that pays. It doesn't know which plots are still to come, so it can lose one to an auction.
+
+**Boards and reports**
 - Mascots go by the order of joining: lobster, pumpkin, boot, teapot.
-- A room starts its game when a fourth player or robot joins, and is then free for others. Anyone in a room may add a robot or start.
-- Names of players and rooms are 1 to 12 ASCII letters or digits. All input is read in lower case.
-- The clock's warning rounds the time left up to a whole second, and says 0 if the deadline has passed. A round never closes by the clock without it, but the deadline doesn't move. The time that a rejoin is told is rounded down.
-- Rule 16's three seconds count from when `Time's up.` is written to my connection. A busy server can't tell when a line arrived, so they last until none of my lines is waiting, and a slightly later `done` may be refused too. For someone who rejoins afterward, they count from when the round closed.
+- An owner's captured stretches are the miles where a traveler who gets hungry there ends up at their diner.
+- The board's list of billboards and each owner's line break after the last comma that fits in 80 columns, and the rest is indented by four spaces.
+- `report` is refused for the first of these that applies: more than one word after it, no running game, a name that no owner in the game has, and no day ended yet. So day 5's report can be read again only in an ending.
+
+**The clock**
+- The warning rounds the time left up to a whole second, and says 0 if the deadline has passed. It always comes before the clock closes the round, but the deadline doesn't move for it. The time that a rejoin is told is rounded down.
+- Rule 10's three seconds count from when `Time's up.` is written to my connection. A busy server can't tell when a line arrived, so they last until none of my lines is waiting, and a slightly later `done` may be refused too. For someone who rejoins afterward, they count from when the round closed.
+
+**Leaving**
 - Someone is cut off when their connection ends in any way but their own `quit`, even if the server closes it, or it breaks before their `quit` is read. Having a connection replaced by a rejoin is neither way of leaving.
-- The two minutes count from the last time that someone was cut off, and a round that opens exactly two minutes later doesn't wait for them.
+- Rule 8's two minutes count from the last time that someone was cut off, and a round that opens exactly two minutes later doesn't wait for them.
 - Someone who types `quit` is sent `Drive safely.` and nothing more, even if that closes the round. If it doesn't, the clock stays as it was, so a game that everyone quits before any `done` stays where it is.
-- A `done` still counts after its player has left.
-- Someone who leaves, either way, keeps their diners, their orders and their key. If they rejoin, the open round waits for them unless they had typed `done` in it.
+- A `done` still counts after its player has left. If they rejoin, the open round waits for them unless they had typed `done` in it.
 - Rejoining hangs up the seat's old connection, and drops any lines of its that are waiting. A wrong key hangs up the new one, and so does the key of a game whose ending is no longer kept, or of a deserted game that was dropped.
-- A mistyped command is only refused, since people type by hand. A connection is closed for a line over 256 bytes, 30 minutes without input, or falling more than 64 KB behind.
