@@ -52,6 +52,39 @@ test "a shutdown doesn't wait for an idle player" with scenarios {
   })
 }
 
+test "a shutdown says goodbye to someone who's playing" with scenarios {
+  with_server(() => {
+    _ = send("ann", "join ann\nrobot\nstart\n")
+    send_sigterm()
+    goodbye = write_bytes("ann", "", 1s)
+    expect goodbye.bytes() == "The server is shutting down. Goodbye.\n"
+    expect goodbye.is_closed()
+  })
+}
+
+test "a mistyped command is told how it goes, even before joining" with scenarios {
+  with_server(() => {
+    _ = receive("ann")
+    for (line, reason) in [
+      ("join", "it goes: join NAME, or join NAME ROOM"),
+      ("join a b c", "it goes: join NAME, or join NAME ROOM"),
+      ("join a-b", "a name is 1 to 12 letters or digits."),
+      ("rejoin", "it goes: rejoin KEY"),
+      ("survey", "it goes: survey MILE, or survey MILE FEET"),
+      ("survey 1 2 3", "it goes: survey MILE, or survey MILE FEET"),
+      ("bid 20", "it goes: bid MILE DOLLARS"),
+      ("raise 20", "it goes: raise MILE FEET"),
+      ("billboard 33", "it goes: billboard MILE FEET"),
+      ("bid 72 x", "a mile is a whole number from 0 to 71."),
+      ("bid 20 x", "that isn't an amount. Use a whole number, such as 40."),
+    ] {
+      reply = write_bytes("ann", "{line}\n", 1s)
+      expect reply.bytes() == "Sorry, {reason}\n"
+      expect not reply.is_closed()
+    }
+  })
+}
+
 test "players gather in a room, and any of them can start the game" with scenarios {
   with_server(() => {
     expect send("ann", "look\n").ends_with("Sorry, you need to join first. Type: join NAME\n")
@@ -1251,5 +1284,78 @@ test "a rejoin that races with the game's last done gets the ending once, either
     (_, reply) =
       simulate(only: [], () => tasks.all(() => send("ann", "done\n"), () => send("bob", key)))
     expect ending_in(reply) == send("bob", key) and reply.contains(bobs_last_day)
+  })
+}
+
+test "three robots play a whole game the same way each time" with scenarios {
+  with_server(() => {
+    transcript = send("ann", "join ann\nrobot\nrobot\nrobot\n" + "done\n".repeat(10))
+    opening = transcript.cut_text("=== END OF DAY 1 ===").0
+    expect opening.contains("\nMile 4 goes to robo-mabel for $98.\n")
+    expect opening.contains("\nMile 15 goes to robo-flo for $138.\n")
+    expect opening.contains("\nMile 20 goes to robo-gus for $118.\n")
+    expect transcript.ends_with("""
+
+      Billboards: 10 ft at mile 3, 20 ft at mile 5, 30 ft at mile 14,
+          20 ft at mile 16, 30 ft at mile 22, 30 ft at mile 36, 10 ft at mile 42,
+          30 ft at mile 47.
+      >L< ann has $300.
+      (P) robo-mabel has $210: 110 ft at mile 4, 20 ft at mile 54.
+      [B_ robo-gus has $1032: 90 ft at mile 20, 10 ft at mile 29, 10 ft at mile 34,
+          50 ft at mile 59.
+      cT/ robo-flo has $1171: 10 ft at mile 11, 100 ft at mile 15, 80 ft at mile 25,
+          70 ft at mile 41, 10 ft at mile 65.
+      robo-flo wins!
+      Type join NAME to play again.\n
+      """)
+  })
+}
+
+test "a person wins a tie with a robot, and loses by a dollar" with scenarios {
+  (dollars, sold) = each(
+    ("$98", "Mile 15 goes to robo-mabel for $98.\nMile 20 goes to ann for $98.\n"),
+    ("97", "Mile 15 goes unsold.\nMile 20 goes to robo-mabel for $98.\n"),
+  )
+  with_server(() => {
+    expect send("ann", "join ann\nrobot\nstart\nbid 20 {dollars}\ndone\n").contains(sold)
+  })
+}
+
+test "a plot can be surveyed while it's for sale, but not once it has gone unsold" with scenarios {
+  with_server(() => {
+    start_duel("ann", "bob")
+    for_sale = send("ann", "survey 20 +30\n")
+    expect for_sale.starts_with("With a 40 ft lobster at mile 20, if no rival builds:\n")
+    expect for_sale.contains("\nann would sell 98 meals today in all, for $392.\n")
+
+    _ = send("ann", "bid 20 120\n") + send("bob", "bid 45 50\n")
+    expect finish_round().0.contains("Mile 20 goes to ann for $120.\nMile 45 goes to bob for $50.")
+    expect send("ann", "survey 15\n") == "Sorry, mile 15 has no statue, and isn't for sale.\n"
+  })
+}
+
+test "a survey counts my raise and my billboard, and its feet replace the raise" with scenarios {
+  with_server(() => {
+    _ = start_building()
+    _ = send("ann", "raise 20 30\nbillboard 33 30\n")
+    ordered = send("ann", "survey 20\n")
+    expect ordered.starts_with("With a 40 ft lobster")
+    expect ordered.contains("\nann would sell 80 meals today in all, for $320.\n")
+    expect ordered.ends_with("\nmeals{"   80".repeat(5)}   88{"   96".repeat(9)}\n")
+    expect send("ann", "survey 20 140\n").starts_with("With a 150 ft lobster")
+    expect send("ann", "survey 20 141\n") == "Sorry, the county allows nothing over 150 ft.\n"
+  })
+}
+
+test "three who only type done share the win" with scenarios {
+  with_server(() => {
+    for name in ["ann", "bob", "cy"] { _ = send(name, "join {name}\n") }
+    _ = send("ann", "start\n")
+    for _ in 0..10 {
+      for name in ["ann", "bob", "cy"] { _ = send(name, "done\n") }
+    }
+
+    expect receive("ann")
+      .ends_with("\nann and bob and cy share the win!\nType join NAME to play again.\n")
   })
 }

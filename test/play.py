@@ -8,6 +8,7 @@ import time
 from concurrent.futures import ThreadPoolExecutor
 
 PORT = int(os.environ["PORT"])
+SERVE = [os.environ["PROGRAM"], "--listen", f"127.0.0.1:{PORT}"]
 
 
 class Player:
@@ -179,9 +180,13 @@ def a_busy_server_still_lets_players_in(is_scouting=False):
         assert waited < 10, f"visitor {room} heard nothing for {waited:.0f} s"
 
 
+def a_second_server_cannot_take_the_address():
+    second = subprocess.run(SERVE, capture_output=True, text=True, timeout=60)
+    assert second.returncode == 1 and "the address is already in use" in second.stderr, second
+
+
 def on_a_new_server(*checks):
-    command = [os.environ["PROGRAM"], "--listen", f"127.0.0.1:{PORT}"]
-    server = subprocess.Popen(command, stdout=subprocess.PIPE, text=True)
+    server = subprocess.Popen(SERVE, stdout=subprocess.PIPE, text=True)
     try:
         assert server.stdout.readline().startswith("listening on")
         for check in checks:
@@ -193,6 +198,7 @@ def on_a_new_server(*checks):
 
 
 on_a_new_server(
+    a_second_server_cannot_take_the_address,
     many_games_at_once,
     a_cut_off_is_waited_for_and_a_quit_is_not,
     the_last_thousand_endings_are_kept,
