@@ -3,17 +3,14 @@ import tasks
 import server/scenarios {
   checkpoint, close, main_host, send_sigterm, wait, write_bytes, write_bytes_until,
 }
+import ./scenes {
+  Keys, ending_in, finish_round, first_plots, order_raise_and_billboard, receive, rejoin_line, send,
+  send_until, start_building, start_duel, start_four,
+}
 
 fn with_server(scenario: fn()) {
   scenarios.run(main, settings: ["--listen", "127.0.0.1:8090", "--seed", "1"], scenario)
 }
-
-// Sends text on the named connection, which stays open, and returns what arrives within a second.
-fn send(connection: Str, text: Str) -> Text {
-  write_bytes(connection, text, 1s).bytes().utf8_lossy()
-}
-
-fn receive(connection: Str) -> Text { send(connection, "") }
 
 test "a visitor is greeted, forgiven a typo, and can quit" with scenarios {
   with_server(() => {
@@ -131,16 +128,9 @@ test "without a seed, each game has hills of its own" with scenarios {
   })
 }
 
-// With this seed, the first auction is for miles 15, 20 and 45.
-fn start_duel(first: Str, second: Str) {
-  _ = send(first, "join ann {first}\n")
-  _ = send(second, "join bob {first}\nstart\n")
-  _ = receive(first)
-}
-
 test "two people bid, build, see what they captured, and play to the end" with scenarios {
   with_server(() => {
-    start_duel("ann", "bob")
+    start_duel()
     expect send("ann", "bid 20 100\n") == "Your secret orders: $100 for mile 20.\n"
     expect send("ann", "done\n")
       == "ann is done. Waiting for bob.\nThis round closes in 120 seconds.\n"
@@ -182,21 +172,12 @@ test "a rival sees exactly the same, whatever secret orders I give" with scenari
   })
 }
 
-// Seats four owners, on the connections "ROOM0" to "ROOM3", and returns the lines that rejoin them.
-fn start_four(room: Str) -> List<Text> {
-  joins = List.filled_by(4, seat => send("{room}{seat}", "join p{seat} {room}\n"))
-  List.filled_by(4, seat => rejoin_line(joins[seat] + receive("{room}{seat}")))
-}
-
 // Sends the same text from one seat of two games, which have to answer alike.
 fn send_in_both(seat: Int, text: Str) -> Text {
   reply = send("busy{seat}", text)
   expect reply == send("idle{seat}", text)
   reply
 }
-
-// With this seed, these four are in the first auction for four owners.
-const first_plots = [15, 20, 45, 50]
 
 test "no rival sees my losing bids, or my plan as I leave and come back, whichever seat is mine"
     with scenarios {
@@ -275,7 +256,7 @@ test "robots play their turns as soon as the people are done" with scenarios {
 test "a quiet rival gets two minutes from when I'm done, and their orders still count"
     with scenarios {
   with_server(() => {
-    start_duel("ann", "bob")
+    start_duel()
     _ = send("bob", "bid 45 7\n")
     wait(10m)
     expect receive("ann") == ""
@@ -295,20 +276,14 @@ test "a quiet rival gets two minutes from when I'm done, and their orders still 
   })
 }
 
-// Like `send`, for a reply that may take minutes.
-fn send_until(connection: Str, text: Str, is_complete: fn(Str) -> Bool) -> Text {
-  write_bytes_until(connection, text, 5m, reply => is_complete(reply.bytes().utf8_lossy()))
-    .bytes()
-    .utf8_lossy()
-}
-
 const too_late: Text = "Sorry, that round has just closed, and this is a new one.\n"
 
 // Returns as bob gets `Time's up.`
-fn run_out_bobs_clock() {
-  start_duel("ann", "bob")
+fn run_out_bobs_clock() -> ignorable Keys {
+  keys = start_duel()
   _ = send("ann", "done\n")
   expect send_until("bob", "", seen => seen.contains("Time's up.")).contains("=== SOLD ===")
+  keys
 }
 
 test "a late done is refused, even if the server takes five seconds to read it" with scenarios {
@@ -383,8 +358,7 @@ test "the clock doesn't count as input from a quiet player" with scenarios {
 
 test "a rejoin doesn't shorten or lengthen the three seconds" with scenarios {
   with_server(() => {
-    key = start_ann_and_bob()
-    _ = send("ann", "done\n") + send_until("bob", "", seen => seen.contains("Time's up."))
+    key = run_out_bobs_clock().bob
     wait(2s)
     expect send("bob-again", key + "done\n").ends_with(too_late)
     wait(1s)
@@ -394,7 +368,7 @@ test "a rejoin doesn't shorten or lengthen the three seconds" with scenarios {
 
 test "a game that the clock ends doesn't make a done late in my next one" with scenarios {
   with_server(() => {
-    start_duel("ann", "bob")
+    start_duel()
     for _ in 0..9 { _ = finish_round() }
     _ = send("ann", "done\n") + send_until("bob", "", seen => seen.contains("play again"))
     expect send("bob", "join bob\nrobot\nstart\ndone\n").contains("DAY 1 OF 5: BUILDING")
@@ -404,7 +378,7 @@ test "a game that the clock ends doesn't make a done late in my next one" with s
 test "after a pause past the deadline, the warning says 0 seconds, and still comes first"
     with scenarios {
   with_server(() => {
-    start_duel("ann", "bob")
+    start_duel()
     _ = send("ann", "done\n") + receive("bob")
     main_host().pause(130s)
     wait(132s)
@@ -417,7 +391,7 @@ test "after a pause past the deadline, the warning says 0 seconds, and still com
 test "after a shorter pause, the warning says what's left, and the round closes on time"
     with scenarios {
   with_server(() => {
-    start_duel("ann", "bob")
+    start_duel()
     _ = send("ann", "done\n")
     wait(90s)
     main_host().pause(20s)
@@ -430,7 +404,7 @@ test "after a shorter pause, the warning says what's left, and the round closes 
 
 test "a round that ends early stops its clock" with scenarios {
   with_server(() => {
-    start_duel("ann", "bob")
+    start_duel()
     _ = send("ann", "done\n") + send("bob", "done\n")
     wait(5m)
     expect receive("bob") == ""
@@ -439,7 +413,7 @@ test "a round that ends early stops its clock" with scenarios {
 
 test "the clock alone can end a game" with scenarios {
   with_server(() => {
-    start_duel("ann", "bob")
+    start_duel()
     for _ in 0..10 {
       _ = send("ann", "done\n")
       wait(125s)
@@ -461,7 +435,7 @@ fn expect_two_minutes_until(title: Str) {
 
 test "a round that opens over two minutes after I'm cut off doesn't wait for me" with scenarios {
   with_server(() => {
-    start_duel("ann", "bob")
+    start_duel()
     close("bob")
     wait(10s)
     expect send("ann", "done\n")
@@ -470,11 +444,6 @@ test "a round that opens over two minutes after I'm cut off doesn't wait for me"
     wait(5s)
     expect send("ann", "done\n").contains("DAY 2 OF 5: AUCTION")
   })
-}
-
-fn rejoin_line(transcript: Str) -> Text {
-  (_, rest) = transcript.cut_text("come back with: ")
-  "{(rest else panic("the transcript has no key")).lines()[0]}\n"
 }
 
 test "a key brings back a seat and its orders, and only its owner is told it" with scenarios {
@@ -516,9 +485,8 @@ test "each of four players is told one key, which opens their own seat, and part
 
 test "rejoining again and again doesn't hold up a round, or undo a done" with scenarios {
   with_server(() => {
-    _ = send("ann", "join ann\n")
-    bobs_key = rejoin_line(send("bob", "join bob\nstart\n"))
-    anns_key = rejoin_line(send("ann", "done\n"))
+    Keys { ann: anns_key, bob: bobs_key } = start_duel()
+    _ = send("ann", "done\n")
     expect send("ann-again", anns_key + "done\n")
       .ends_with("already done. You can still change your orders.\n")
     for attempt in 0..5 {
@@ -533,8 +501,8 @@ test "rejoining again and again doesn't hold up a round, or undo a done" with sc
 
 test "someone who comes back during a round is waited for again" with scenarios {
   with_server(() => {
-    _ = send("ann", "join ann\n")
-    key = rejoin_line(send("bob", "join bob\nstart\ndone\nquit\n"))
+    key = start_duel().bob
+    _ = send("bob", "done\nquit\n")
     expect send("ann", "done\n").contains("DAY 1 OF 5: BUILDING")
     _ = send("bob-again", key)
     expect send("ann", "done\n").starts_with("bob is back.\nann is done. Waiting for bob.\n")
@@ -590,8 +558,7 @@ test "a connection that's been replaced can't take a seat in someone else's game
 test "every game's clock runs, even when all its players have left" with scenarios {
   with_server(() => {
     start_duel("first", "quiet")
-    _ = send("ann", "join ann\n")
-    key = rejoin_line(send("bob", "join bob\nstart\n"))
+    key = start_duel().bob
     start_duel("last", "silent")
     for player in ["first", "bob", "last"] { _ = send(player, "done\n") }
     for player in ["ann", "bob"] { close(player) }
@@ -612,17 +579,9 @@ test "a robot plays from the first seat, when whoever opened the room has left" 
   })
 }
 
-// Seats ann and bob, on connections with those names, and returns the line that rejoins bob.
-fn start_ann_and_bob() -> Text {
-  _ = send("ann", "join ann\n")
-  key = rejoin_line(send("bob", "join bob\nstart\n"))
-  _ = receive("ann")
-  key
-}
-
 test "a rival can't play out the game while I'm cut off" with scenarios {
   with_server(() => {
-    key = start_ann_and_bob()
+    key = start_duel().bob
     _ = send("bob", "bid 20 120\ndone\n")
     close("bob")
     _ = send("ann", "done\n".repeat(10))
@@ -632,7 +591,7 @@ test "a rival can't play out the game while I'm cut off" with scenarios {
 
 // Bob is cut off after his bid, and ann gets as far as she can. Returns the line that rejoins him.
 fn cut_bob_off_after_his_bid() -> Text {
-  key = start_ann_and_bob()
+  key = start_duel().bob
   _ = send("bob", "bid 20 120\ndone\n") + receive("ann")
   close("bob")
   expect receive("ann") == "bob was cut off, and may be back.\n"
@@ -667,7 +626,7 @@ test "someone who never comes back costs me one round's clock" with scenarios {
 test "someone whose connection the server closes is cut off too" with scenarios {
   is_quiet = each(false, true)
   with_server(() => {
-    start_duel("ann", "bob")
+    start_duel()
     wait(20m)
     _ = send("ann", "look\n")
     if is_quiet { wait(10m) } else { _ = send("bob", "x".repeat(300)) }
@@ -677,7 +636,7 @@ test "someone whose connection the server closes is cut off too" with scenarios 
 
 test "a connection that a rejoin replaces is neither cut off nor gone" with scenarios {
   with_server(() => {
-    _ = send("bob-again", start_ann_and_bob())
+    _ = send("bob-again", start_duel().bob)
     close("bob")
     expect receive("ann") == ""
   })
@@ -685,7 +644,7 @@ test "a connection that a rejoin replaces is neither cut off nor gone" with scen
 
 test "when the last rival that I'm waiting for quits, the round closes at once" with scenarios {
   with_server(() => {
-    start_duel("ann", "bob")
+    start_duel()
     _ = send("ann", "done\n") + receive("bob")
     goodbye = write_bytes("bob", "bid 20 120\nquit\n", 1s)
     expect goodbye.bytes() == "Your secret orders: $120 for mile 20.\nDrive safely.\n"
@@ -700,7 +659,7 @@ test "when the last rival that I'm waiting for quits, the round closes at once" 
 
 test "a quit before anyone is done starts no clock, and a rejoin is waited for" with scenarios {
   with_server(() => {
-    key = start_ann_and_bob()
+    key = start_duel().bob
     expect send("bob", "quit\n") == "Drive safely.\n"
     wait(5m)
     expect receive("ann") == "bob has left.\n"
@@ -739,10 +698,10 @@ test "a quit leaves the round open for a third player, with the deadline that it
 
 test "a quit can end the game, and then the key gets the ending" with scenarios {
   with_server(() => {
-    key = start_ann_and_bob()
-    for _ in 0..9 { _ = send("ann", "done\n") + send("bob", "done\n") }
-    expect send("ann", "done\n").contains("DAY 5 OF 5: BUILDING")
-    _ = receive("bob")
+    key = start_duel().bob
+    for _ in 0..8 { _ = finish_round() }
+    expect finish_round().0.contains("DAY 5 OF 5: BUILDING")
+    _ = send("ann", "done\n") + receive("bob")
     expect send("bob", "quit\n") == "Drive safely.\n"
 
     ending = receive("ann")
@@ -769,27 +728,11 @@ test "when a done, a quit and a cut-off come at once, just one round closes" wit
   })
 }
 
-// Ann wins mile 20 and bob mile 45, which opens day 1's building round. Returns the line that
-// rejoins bob.
-fn start_building(anns_bid: Int = 120, bobs_bid: Int = 50) -> Text {
-  key = start_ann_and_bob()
-  _ = send("ann", "bid 20 {anns_bid}\n") + send("bob", "bid 45 {bobs_bid}\n")
-  _ = finish_round()
-  key
-}
-
-// Returns what ann and bob are sent.
-fn finish_round() -> (Text, Text) {
-  _ = send("ann", "done\n") + receive("bob")
-  bobs = send("bob", "done\n")
-  (receive("ann"), bobs)
-}
-
 test "a secret billboard goes up with the raises, and hides a statue until it's raised again"
     with scenarios {
   is_raised_again = each(false, true)
   with_server(() => {
-    _ = start_building()
+    start_building()
     _ = send("ann", "raise 20 30\n")
     expect send("bob", "scout 30\n") == "No 30 ft billboard would win you a meal today.\n"
     expect send("bob", "billboard 33 30\n")
@@ -822,7 +765,7 @@ test "a secret billboard goes up with the raises, and hides a statue until it's 
 test "a scout finds the best miles for a billboard, and leaves out the one that I've ordered"
     with scenarios {
   with_server(() => {
-    _ = start_building()
+    start_building()
     _ = send("ann", "raise 20 30\n")
     _ = finish_round()
     expect send("bob", "scout 30\n") == "Sorry, building starts after the auction.\n"
@@ -854,7 +797,7 @@ test "of two billboards for a mile one goes up, and only the loser hears of the 
   (anns_bid, bobs_bid, anns_feet, winner) =
     each((120, 50, 30, "bob"), (120, 50, 40, "ann"), (50, 120, 40, "bob"), (50, 50, 40, "ann"))
   with_server(() => {
-    _ = start_building(anns_bid, bobs_bid)
+    start_building(anns_bid, bobs_bid)
     expect send("bob", "billboard 33 40\n").ends_with("at mile 33 for $40.\n")
     expect send("ann", "billboard 33 {anns_feet}\n").ends_with("at mile 33 for ${anns_feet}.\n")
     (anns, bobs) = finish_round()
@@ -873,7 +816,7 @@ test "of two billboards for a mile one goes up, and only the loser hears of the 
 test "a billboard shares my bill, can be moved or canceled, and a refusal changes no order"
     with scenarios {
   with_server(() => {
-    _ = start_building()
+    start_building()
     _ = send("ann", "raise 20 90\n")
     expect send("ann", "billboard 33 41\n")
       == "Sorry, that would bring your bill to $181, and you have $180.\n"
@@ -900,7 +843,7 @@ test "a billboard shares my bill, can be moved or canceled, and a refusal change
 test "a billboard hides its builder's statue too, and comes down unpaid for an auction"
     with scenarios {
   with_server(() => {
-    _ = start_building()
+    start_building()
     _ = send("ann", "raise 20 30\n") + send("bob", "billboard 50 60\n")
     (first, _) = finish_round()
     expect first.contains("ann sold 95 meals") and first.contains("bob sold 65 meals")
@@ -926,7 +869,7 @@ test "a billboard hides its builder's statue too, and comes down unpaid for an a
 
 test "a billboard order outlasts a cut-off and a quit" with scenarios {
   with_server(() => {
-    key = start_building()
+    key = start_building().bob
     _ = send("bob", "billboard 33 30\n")
     close("bob")
     expect send("bob", key).ends_with("Your secret orders: a 30 ft billboard at mile 33 for $30.\n")
@@ -982,13 +925,6 @@ test "when four order one mile at once, the first to join builds there, and nobo
   })
 }
 
-// Ann raises her lobster, and bob hides it. Returns the line that rejoins bob.
-fn order_raise_and_billboard() -> Text {
-  key = start_building()
-  _ = send("ann", "raise 20 30\n") + send("bob", "billboard 33 30\n")
-  key
-}
-
 // What those orders lead to, up to the reader's own statues.
 const first_day: Text = """
 
@@ -1014,7 +950,7 @@ const first_pumpkin: Text = """
 
 test "a survey with no feet shows the height that I've ordered, and only to me" with scenarios {
   with_server(() => {
-    _ = start_building()
+    start_building()
     _ = send("bob", "billboard 33 30\n")
     bobs = send("bob", "survey 20\n")
     expect bobs.starts_with("With a 10 ft lobster") and bobs.contains("sell 80 meals")
@@ -1040,7 +976,7 @@ test "a survey with no feet shows the height that I've ordered, and only to me" 
 test "my report stays as I was sent it until another day ends, and nobody hears me ask"
     with scenarios {
   with_server(() => {
-    _ = order_raise_and_billboard()
+    order_raise_and_billboard()
     mine = "{first_day}Your {first_lobster}"
     expect finish_round().0.contains("{mine}\n=== DAY 2 OF 5: AUCTION ===")
     expect send("ann", "report\n") == mine
@@ -1059,7 +995,7 @@ test "my report stays as I was sent it until another day ends, and nobody hears 
 
 test "if I was away when the day ended, my report is what I'd have been sent" with scenarios {
   with_server(() => {
-    key = order_raise_and_billboard()
+    key = order_raise_and_billboard().bob
     _ = send("bob", "done\n")
     close("bob")
     _ = send("ann", "done\n")
@@ -1071,7 +1007,7 @@ test "if I was away when the day ended, my report is what I'd have been sent" wi
 
 test "a report still counts a billboard that has since come down" with scenarios {
   with_server(() => {
-    _ = start_building()
+    start_building()
     _ = send("ann", "raise 20 30\n") + send("bob", "billboard 50 60\n")
     for _ in 0..2 { _ = finish_round() }
     for round in ["AUCTION", "BUILDING"] {
@@ -1107,7 +1043,7 @@ test "a report needs a running game in which a day has ended" with scenarios {
 
 test "a report from a rival's side has their statues in place of mine" with scenarios {
   with_server(() => {
-    _ = order_raise_and_billboard()
+    order_raise_and_billboard()
     _ = finish_round()
     expect send("ann", "report ann\n") == "{first_day}Your {first_lobster}"
     for line in ["report bob\n", "REPORT Bob\n"] {
@@ -1157,7 +1093,7 @@ test "a report is refused for its words, then my place, then the name, then the 
     expect send("zed", "report ?\n") == "Sorry, you need to join first. Type: join NAME\n"
     _ = send("zed", "join zed other\nrobot\nstart\n")
 
-    _ = start_ann_and_bob()
+    start_duel()
     for round in 0..4 {
       expect send("ann", "report bob ann\n") == usage
       for name in ["zed", "robo-mabel", "bo", "é", "b".repeat(240)] {
@@ -1196,21 +1132,11 @@ test "a report that races with the day's last done is refused before the evening
   })
 }
 
-// All from the blank line before the last day's report.
-fn ending_in(transcript: Str) -> Text {
-  heading = "\n=== END OF DAY 5 ===\n"
-  "{heading}{transcript.cut_text(heading).1 else panic("the transcript has no ending")}"
-}
-
-// Plays up to day 5's building round, and returns the lines that rejoin ann and bob.
-fn reach_the_last_round() -> (Text, Text) {
-  _ = send("ann", "join ann\n")
-  bobs_key = rejoin_line(send("bob", "join bob\nstart\nbid 45 50\n"))
-  anns_key = rejoin_line(send("ann", "bid 20 120\n"))
-  _ = finish_round()
-  _ = send("ann", "raise 20 30\n") + send("bob", "billboard 33 30\n")
+// Plays a duel up to day 5's building round.
+fn reach_the_last_round() -> Keys {
+  keys = order_raise_and_billboard()
   for _ in 0..8 { _ = finish_round() }
-  (anns_key, bobs_key)
+  keys
 }
 
 const bobs_last_day: Text = """
@@ -1227,7 +1153,7 @@ const bobs_last_day: Text = """
 test "if I'm away when the game ends, my key gets me my ending, as often as I ask" with scenarios {
   last_words = each("done\n", "quit\n", "")
   with_server(() => {
-    (anns_key, bobs_key) = reach_the_last_round()
+    Keys { ann: anns_key, bob: bobs_key } = reach_the_last_round()
     _ = send("bob", last_words)
     close("bob")
     anns = ending_in(send_until("ann", "done\n", seen => seen.contains("play again")))
@@ -1261,7 +1187,7 @@ test "only my own ending tells of my beaten billboard" with scenarios {
   with_server(() => {
     var anns_endings = List<Text>()
     for is_beaten in [true, false] {
-      (anns_key, bobs_key) = reach_the_last_round()
+      Keys { ann: anns_key, bob: bobs_key } = reach_the_last_round()
       _ = send("bob", if is_beaten { "billboard 10 10\ndone\n" } else { "done\n" })
       close("bob")
       _ = send("ann", "billboard 10 20\ndone\n")
@@ -1278,7 +1204,7 @@ test "only my own ending tells of my beaten billboard" with scenarios {
 test "a rejoin that races with the game's last done gets the ending once, either way"
     with scenarios {
   with_server(() => {
-    (_, key) = reach_the_last_round()
+    key = reach_the_last_round().bob
     _ = send("bob", "done\n")
     close("bob")
     (_, reply) =
@@ -1323,7 +1249,7 @@ test "a person wins a tie with a robot, and loses by a dollar" with scenarios {
 
 test "a plot can be surveyed while it's for sale, but not once it has gone unsold" with scenarios {
   with_server(() => {
-    start_duel("ann", "bob")
+    start_duel()
     for_sale = send("ann", "survey 20 +30\n")
     expect for_sale.starts_with("With a 40 ft lobster at mile 20, if no rival builds:\n")
     expect for_sale.contains("\nann would sell 98 meals today in all, for $392.\n")
@@ -1336,7 +1262,7 @@ test "a plot can be surveyed while it's for sale, but not once it has gone unsol
 
 test "a survey counts my raise and my billboard, and its feet replace the raise" with scenarios {
   with_server(() => {
-    _ = start_building()
+    start_building()
     _ = send("ann", "raise 20 30\nbillboard 33 30\n")
     ordered = send("ann", "survey 20\n")
     expect ordered.starts_with("With a 40 ft lobster")
