@@ -1,14 +1,12 @@
 // These tests run the real main on a simulated network and clock.
 import tasks
-import server/scenarios {
-  checkpoint, close, main_host, send_sigterm, wait, write_bytes, write_bytes_until,
-}
+import server/scenarios { checkpoint, close, send_sigterm, wait, write_bytes }
 import ./scenes {
   Keys, ending_in, finish_round, first_plots, order_raise_and_billboard, receive, rejoin_line, send,
   send_until, start_building, start_duel, start_four,
 }
 
-fn with_server(scenario: fn()) {
+pub fn with_server(scenario: fn()) {
   scenarios.run(main, settings: ["--listen", "127.0.0.1:8090", "--seed", "1"], scenario)
 }
 
@@ -253,177 +251,6 @@ test "robots play their turns as soon as the people are done" with scenarios {
   })
 }
 
-test "a quiet rival gets two minutes from when I'm done, and their orders still count"
-    with scenarios {
-  with_server(() => {
-    start_duel()
-    _ = send("bob", "bid 45 7\n")
-    wait(10m)
-    expect receive("ann") == ""
-
-    _ = send("ann", "done\n")
-    wait(117s)
-    expect receive("bob").ends_with("120 seconds.\nThis round closes in 20 seconds.\n")
-    wait(4s)
-    closing = receive("bob")
-    expect closing.starts_with("Time's up.\n") and closing.contains("Mile 45 goes to bob for $7.")
-
-    // A `done` that just missed the round doesn't throw away the next one.
-    expect send("bob", "done\n") == "Sorry, that round has just closed, and this is a new one.\n"
-    wait(10m)
-    expect receive("bob") == ""
-    expect send("bob", "done\n").starts_with("bob is done.")
-  })
-}
-
-const too_late: Text = "Sorry, that round has just closed, and this is a new one.\n"
-
-// Returns as bob gets `Time's up.`
-fn run_out_bobs_clock() -> ignorable Keys {
-  keys = start_duel()
-  _ = send("ann", "done\n")
-  expect send_until("bob", "", seen => seen.contains("Time's up.")).contains("=== SOLD ===")
-  keys
-}
-
-test "a late done is refused, even if the server takes five seconds to read it" with scenarios {
-  with_server(() => {
-    run_out_bobs_clock()
-    main_host().pause(5s)
-    expect send_until("bob", "done\n", seen => seen != "") == too_late
-    expect send("bob", "done\n").starts_with("bob is done.")
-  })
-}
-
-type UnderThreeSeconds = Int where 0 <= it <= 28  // tenths of a second
-
-test "however the server stalls, a done is refused for three seconds after time is up" (
-  stall_at: UnderThreeSeconds,
-  stall_tenths: u8,
-  done_at: UnderThreeSeconds,
-  lines_ahead: u8,
-) with scenarios {
-  with_server(() => {
-    run_out_bobs_clock()
-    lines = "bid 20 1\n".repeat(lines_ahead % 4) + "done\n"
-    (_, reply) = tasks.all(
-      () => {
-        _ = tasks.sleep(100ms * stall_at)
-        main_host().pause(100ms * stall_tenths)
-      },
-      () => {
-        _ = tasks.sleep(100ms * done_at)
-        send_until("bob", lines, seen => seen.count("\n") >= lines.count("\n"))
-      },
-    )
-
-    expect reply.ends_with(too_late)
-    wait(30s)
-    expect send("bob", "done\n").starts_with("bob is done.")
-  })
-}
-
-test "a done that's finished after the three seconds counts, even if it was begun in them"
-    with scenarios {
-  with_server(() => {
-    run_out_bobs_clock()
-    expect send("bob", "do") == ""
-    wait(2s)
-    expect send("bob", "ne\n").starts_with("bob is done.")
-  })
-}
-
-test "in the three seconds, news still comes and a connection still ends as usual" with scenarios {
-  is_too_long = each(false, true)
-  with_server(() => {
-    run_out_bobs_clock()
-    _ = receive("ann")
-    if is_too_long {
-      expect send("bob", "x".repeat(300)) == "That line is too long. Goodbye.\n"
-    } else {
-      close("bob")
-    }
-
-    expect receive("ann") == "bob was cut off, and may be back.\n"
-  })
-}
-
-test "the clock doesn't count as input from a quiet player" with scenarios {
-  with_server(() => {
-    run_out_bobs_clock()
-    wait(28m + 10s)
-    expect receive("bob").ends_with("You've been quiet for too long. Goodbye.\n")
-  })
-}
-
-test "a rejoin doesn't shorten or lengthen the three seconds" with scenarios {
-  with_server(() => {
-    key = run_out_bobs_clock().bob
-    wait(2s)
-    expect send("bob-again", key + "done\n").ends_with(too_late)
-    wait(1s)
-    expect send("bob-again", "done\n").starts_with("bob is done.")
-  })
-}
-
-test "a game that the clock ends doesn't make a done late in my next one" with scenarios {
-  with_server(() => {
-    start_duel()
-    for _ in 0..9 { _ = finish_round() }
-    _ = send("ann", "done\n") + send_until("bob", "", seen => seen.contains("play again"))
-    expect send("bob", "join bob\nrobot\nstart\ndone\n").contains("DAY 1 OF 5: BUILDING")
-  })
-}
-
-test "after a pause past the deadline, the warning says 0 seconds, and still comes first"
-    with scenarios {
-  with_server(() => {
-    start_duel()
-    _ = send("ann", "done\n") + receive("bob")
-    main_host().pause(130s)
-    wait(132s)
-    for player in ["ann", "bob"] {
-      expect receive(player).starts_with("This round closes in 0 seconds.\nTime's up.\n")
-    }
-  })
-}
-
-test "after a shorter pause, the warning says what's left, and the round closes on time"
-    with scenarios {
-  with_server(() => {
-    start_duel()
-    _ = send("ann", "done\n")
-    wait(90s)
-    main_host().pause(20s)
-    wait(29s)
-    expect receive("ann") == "This round closes in 10 seconds.\n"
-    wait(2s)
-    expect receive("ann").starts_with("Time's up.\n")
-  })
-}
-
-test "a round that ends early stops its clock" with scenarios {
-  with_server(() => {
-    start_duel()
-    _ = send("ann", "done\n") + send("bob", "done\n")
-    wait(5m)
-    expect receive("bob") == ""
-  })
-}
-
-test "the clock alone can end a game" with scenarios {
-  with_server(() => {
-    start_duel()
-    for _ in 0..10 {
-      _ = send("ann", "done\n")
-      wait(125s)
-    }
-
-    expect receive("bob").ends_with("ann and bob share the win!\nType join NAME to play again.\n")
-    expect send("bob", "join bob\n").starts_with("Waiting: bob.\n")
-  })
-}
-
 // Expects ann to hear that the clock has closed the round, 120 seconds from now and no sooner.
 fn expect_two_minutes_until(title: Str) {
   wait(119s)
@@ -552,20 +379,6 @@ test "a connection that's been replaced can't take a seat in someone else's game
     key = rejoin_line(send("old", "join ann\nrobot\nstart\n"))
     _ = rejoin_during_backlog(key, "join ghost side\n")
     expect receive("bob") == ""
-  })
-}
-
-test "every game's clock runs, even when all its players have left" with scenarios {
-  with_server(() => {
-    start_duel("first", "quiet")
-    key = start_duel().bob
-    start_duel("last", "silent")
-    for player in ["first", "bob", "last"] { _ = send(player, "done\n") }
-    for player in ["ann", "bob"] { close(player) }
-
-    wait(125s)
-    for player in ["first", "last"] { expect receive(player).contains("DAY 1 OF 5: BUILDING") }
-    expect send("bob", key).contains("DAY 1 OF 5: BUILDING")
   })
 }
 
