@@ -2,8 +2,8 @@
 import tasks
 import server/scenarios { checkpoint, close, send_sigterm, wait, write_bytes }
 import ./scenes {
-  Keys, ending_in, finish_round, first_plots, order_raise_and_billboard, receive, rejoin_line, send,
-  send_until, start_building, start_duel, start_four,
+  finish_round, first_plots, order_raise_and_billboard, receive, send, start_building, start_duel,
+  start_four,
 }
 
 pub fn with_server(scenario: fn()) {
@@ -153,60 +153,6 @@ test "two people bid, build, see what they captured, and play to the end" with s
   })
 }
 
-test "a rival sees exactly the same, whatever secret orders I give" with scenarios {
-  with_server(() => {
-    start_duel("busy", "rival")
-    start_duel("idle", "control")
-    _ = send("busy", "bid 15 77\nbid 20 299\nbid 15 0\nbid 20 9\ndone\n")
-    _ = send("idle", "done\n")
-    probe = "look\nsurvey 20\nbid 20 1\nbid 45 2\nlook\n"
-    expect send("rival", probe) == send("control", probe)
-
-    _ = send("idle", "bid 20 9\n")
-    expect send("rival", "done\n") == send("control", "done\n")
-    _ = send("busy", "raise 20 140\nraise 20 90\n")
-    second_probe = "look\nsurvey 20\nsurvey 45 30\nraise 45 10\nraise 20 10\nlook\n"
-    expect send("rival", second_probe) == send("control", second_probe)
-  })
-}
-
-// Sends the same text from one seat of two games, which have to answer alike.
-fn send_in_both(seat: Int, text: Str) -> Text {
-  reply = send("busy{seat}", text)
-  expect reply == send("idle{seat}", text)
-  reply
-}
-
-test "no rival sees my losing bids, or my plan as I leave and come back, whichever seat is mine"
-    with scenarios {
-  me = each(0..4)
-  rivals = [0, 1, 2, 3].filter(seat => seat != me)
-  with_server(() => {
-    keys = [start_four("busy"), start_four("idle")]
-    for plot in first_plots { _ = send("busy{me}", "bid {plot} 7\n") }
-    _ = send("idle{me}", "bid {first_plots[me]} 9\ndone\n")
-    _ = send("busy{me}", "bid {first_plots[me]} 9\ndone\n")
-    for seat in rivals {
-      _ = send_in_both(seat, "look\nbid {first_plots[seat]} 8\ndone\n")
-    }
-
-    mine = first_plots[me]
-    expect send("busy{me}", "raise {mine} 140\n").ends_with("up to 150 ft for $290.\n")
-    for room in ["busy", "idle"] { close("{room}{me}") }
-    for seat in rivals {
-      surveys = first_plots.map(plot => "survey {plot} 20\n").join("")
-      seen = send_in_both(seat, "look\n{surveys}raise {mine} 1\nraise {first_plots[seat]} 5\n")
-      expect seen.contains("p{me} was cut off") and seen.count("would sell") == 4
-    }
-
-    expect send("busy{me}", keys[0][me]).contains("up to 150 ft for $290.")
-    _ = send("idle{me}", keys[1][me])
-    for seat in rivals {
-      expect send_in_both(seat, "done\n").starts_with("p{me} is back.")
-    }
-  })
-}
-
 test "a survey counts the asker's own raises, whichever seat is theirs" with scenarios {
   me = each(0..4)
   with_server(() => {
@@ -251,16 +197,6 @@ test "robots play their turns as soon as the people are done" with scenarios {
   })
 }
 
-test "a deserted game waits for its player, and then its key gets the ending" with scenarios {
-  with_server(() => {
-    key = rejoin_line(send("ann", "join ann\nrobot\nstart\ndone\nquit\n"))
-    wait(1h)
-    expect send("again", key).contains("DAY 1 OF 5: BUILDING")
-    ending = ending_in(send("again", "done\n".repeat(9)))
-    expect ending.contains("GAME OVER") and send("again", key) == ending
-  })
-}
-
 test "a robot plays from the first seat, when whoever opened the room has left" with scenarios {
   with_server(() => {
     _ = send("ann", "join ann\nrobot\n")
@@ -268,22 +204,6 @@ test "a robot plays from the first seat, when whoever opened the room has left" 
     _ = send("ann", "quit\n")
     game = send("bob", "start\ndone\n")
     expect game.contains("You build the pumpkin.") and game.contains("goes to robo-mabel for")
-  })
-}
-
-test "a quit can end the game, and then the key gets the ending" with scenarios {
-  with_server(() => {
-    key = start_duel().bob
-    for _ in 0..8 { _ = finish_round() }
-    expect finish_round().0.contains("DAY 5 OF 5: BUILDING")
-    _ = send("ann", "done\n") + receive("bob")
-    expect send("bob", "quit\n") == "Drive safely.\n"
-
-    ending = receive("ann")
-    expect ending.starts_with("bob has left.\n\n=== END OF DAY 5 ===\n")
-    expect ending.ends_with("ann and bob share the win!\nType join NAME to play again.\n")
-    expect send("bob-again", key).ends_with(ending_in(ending))
-    expect send("ann", "join ann\n").starts_with("Waiting: ann.\n")
   })
 }
 
@@ -423,34 +343,6 @@ test "a billboard hides its builder's statue too, and comes down unpaid for an a
 
     _ = send("ann", "bid 50 1\n")
     expect finish_round().0.contains("40 ft at mile 20, 10 ft at mile 50.")
-  })
-}
-
-test "no rival ever learns of my billboard if it loses, whichever seat is mine" with scenarios {
-  me = each(0..4)
-  rivals = [0, 1, 2, 3].filter(seat => seat != me)
-  with_server(() => {
-    _ = start_four("busy") + start_four("idle")
-    for seat in 0..4 { _ = send_in_both(seat, "bid {first_plots[seat]} 9\ndone\n") }
-    expect send("busy{me}", "billboard 33 59\n").ends_with("for $59.\n")
-    for room in ["busy", "idle"] { _ = send("{room}{me}", "done\n") }
-    for seat in rivals {
-      _ = send_in_both(
-        seat,
-        "look\nsurvey 20 30\nscout 60\nbillboard 33 0\nbillboard 33 60\ndone\n",
-      )
-    }
-
-    for seat in rivals {
-      expect send_in_both(seat, "look\n").contains("60 ft at mile 33")
-      reports = send_in_both(seat, "report\nreport p0\nreport p1\nreport p2\nreport p3\n")
-      expect reports.count("=== END OF DAY 1 ===") == 5
-    }
-
-    beaten = "Your billboard at mile 33 wasn't built"
-    expect receive("busy{me}").contains(beaten)
-    for line in ["report", "report p{me}"] { expect send("busy{me}", "{line}\n").contains(beaten) }
-    expect not send("busy{me}", "report p{rivals[0]}\n").contains("wasn't built")
   })
 }
 
@@ -677,87 +569,6 @@ test "a report that races with the day's last done is refused before the evening
   })
 }
 
-// Plays a duel up to day 5's building round.
-fn reach_the_last_round() -> Keys {
-  keys = order_raise_and_billboard()
-  for _ in 0..8 { _ = finish_round() }
-  keys
-}
-
-const bobs_last_day: Text = """
-
-  === END OF DAY 5 ===
-  ann sold 81 meals for $324, and spent $0 on building.
-  bob sold 76 meals for $304, and spent $0 on building.
-  43 travelers left hungry.
-  Your pumpkin at mile 45 sold 76 meals. It captured
-    eastbound: miles 20-44
-    westbound: miles 46-71\n
-  """
-
-test "if I'm away when the game ends, my key gets me my ending, as often as I ask" with scenarios {
-  last_words = each("done\n", "quit\n", "")
-  with_server(() => {
-    Keys { ann: anns_key, bob: bobs_key } = reach_the_last_round()
-    _ = send("bob", last_words)
-    close("bob")
-    anns = ending_in(send_until("ann", "done\n", seen => seen.contains("play again")))
-    expect anns.contains("Your lobster at mile 20 sold 81 meals. It captured")
-    board = anns.cut_text("\n=== GAME OVER ===\n").1 else panic("an ending has the last board")
-    expect board.ends_with("""
-      >L< ann has $1734: 40 ft at mile 20.
-      (P) bob has $1660: 10 ft at mile 45.
-      ann wins!
-      Type join NAME to play again.\n
-      """)
-
-    _ = receive("bob")
-    for _ in 0..2 {
-      expect send("bob", bobs_key) == "{bobs_last_day}\n=== GAME OVER ===\n{board}"
-    }
-
-    for line in ["look\n", "report\n"] {
-      expect send("bob", line) == "Sorry, you need to join first. Type: join NAME\n"
-    }
-
-    expect send("bob", "join bob\n").starts_with("Waiting: bob.\n")
-    expect send("bob", bobs_key) == "Sorry, you've already joined.\n"
-    _ = send("bob", "robot\nstart\n")
-    expect send("bob", bobs_key) == "Sorry, you've already joined.\n"
-    expect receive("ann") == "" and send("ann", anns_key) == anns
-  })
-}
-
-test "only my own ending tells of my beaten billboard" with scenarios {
-  with_server(() => {
-    var anns_endings = List<Text>()
-    for is_beaten in [true, false] {
-      Keys { ann: anns_key, bob: bobs_key } = reach_the_last_round()
-      _ = send("bob", if is_beaten { "billboard 10 10\ndone\n" } else { "done\n" })
-      close("bob")
-      _ = send("ann", "billboard 10 20\ndone\n")
-      anns_endings.push(send("ann", anns_key))
-      expect send("bob", bobs_key)
-          .contains("\nYour billboard at mile 10 wasn't built, since a rival's took the spot.\n")
-        == is_beaten
-    }
-
-    expect anns_endings[0] == anns_endings[1] and anns_endings[0].contains("ann has $1714")
-  })
-}
-
-test "a rejoin that races with the game's last done gets the ending once, either way"
-    with scenarios {
-  with_server(() => {
-    key = reach_the_last_round().bob
-    _ = send("bob", "done\n")
-    close("bob")
-    (_, reply) =
-      simulate(only: [], () => tasks.all(() => send("ann", "done\n"), () => send("bob", key)))
-    expect ending_in(reply) == send("bob", key) and reply.contains(bobs_last_day)
-  })
-}
-
 test "three robots play a whole game the same way each time" with scenarios {
   with_server(() => {
     transcript = send("ann", "join ann\nrobot\nrobot\nrobot\n" + "done\n".repeat(10))
@@ -815,18 +626,5 @@ test "a survey counts my raise and my billboard, and its feet replace the raise"
     expect ordered.ends_with("\nmeals{"   80".repeat(5)}   88{"   96".repeat(9)}\n")
     expect send("ann", "survey 20 140\n").starts_with("With a 150 ft lobster")
     expect send("ann", "survey 20 141\n") == "Sorry, the county allows nothing over 150 ft.\n"
-  })
-}
-
-test "three who only type done share the win" with scenarios {
-  with_server(() => {
-    for name in ["ann", "bob", "cy"] { _ = send(name, "join {name}\n") }
-    _ = send("ann", "start\n")
-    for _ in 0..10 {
-      for name in ["ann", "bob", "cy"] { _ = send(name, "done\n") }
-    }
-
-    expect receive("ann")
-      .ends_with("\nann and bob and cy share the win!\nType join NAME to play again.\n")
   })
 }

@@ -60,6 +60,13 @@ pub fn order_raise_and_billboard() -> ignorable Keys {
   keys
 }
 
+// Goes on from those orders to day 5's building round.
+pub fn reach_the_last_round() -> Keys {
+  keys = order_raise_and_billboard()
+  for _ in 0..8 { _ = finish_round() }
+  keys
+}
+
 // Seats four owners, on the connections "ROOM0" to "ROOM3", and returns the lines that rejoin them.
 pub fn start_four(room: Str) -> List<Text> {
   joins = List.filled_by(4, seat => send("{room}{seat}", "join p{seat} {room}\n"))
