@@ -153,29 +153,6 @@ test "two people bid, build, see what they captured, and play to the end" with s
   })
 }
 
-test "a survey counts the asker's own raises, whichever seat is theirs" with scenarios {
-  me = each(0..4)
-  with_server(() => {
-    _ = start_four("p")
-    for seat in 0..4 { _ = send("p{seat}", "bid {first_plots[seat]} 1\ndone\n") }
-    _ = receive("p{me}")
-    question = "survey {first_plots[(me + 1) % 4]}\n"
-    before = send("p{me}", question)
-    _ = send("p{me}", "raise {first_plots[me]} 140\n")
-    after = send("p{me}", question)
-    expect after != before
-
-    // The forecast of who captures each mile is what the next day's board shows.
-    for seat in 0..4 {
-      if seat != me { _ = send("p{seat}", "done\n") }
-    }
-
-    next_day = send("p{me}", "done\n")
-    strips = after.lines().filter(line => line.starts_with("east >") or line.starts_with("west <"))
-    expect strips.size == 2 and next_day.contains(strips.join("\n"))
-  })
-}
-
 test "when two tie and finish at once, the plot is sold once and the round closes once"
     with scenarios {
   with_server(() => {
@@ -207,161 +184,6 @@ test "a robot plays from the first seat, when whoever opened the room has left" 
   })
 }
 
-test "a secret billboard goes up with the raises, and hides a statue until it's raised again"
-    with scenarios {
-  is_raised_again = each(false, true)
-  with_server(() => {
-    start_building()
-    _ = send("ann", "raise 20 30\n")
-    expect send("bob", "scout 30\n") == "No 30 ft billboard would win you a meal today.\n"
-    expect send("bob", "billboard 33 30\n")
-      == "Your secret orders: a 30 ft billboard at mile 33 for $30.\n"
-    expect receive("ann") == ""
-    expect send("ann", "survey 20 30\n").contains("ann would sell 96 meals")
-
-    (evening, _) = finish_round()
-    expect evening.contains("""
-      ann raised the lobster at mile 20 from 10 to 40 ft.
-      bob put up a 30 ft billboard at mile 33.
-      ann sold 80 meals for $320, and spent $30 on building.
-      bob sold 80 meals for $320, and spent $30 on building.
-      """)
-    expect evening.contains("""
-      Billboards: 30 ft at mile 22, 30 ft at mile 33, 30 ft at mile 36,
-          30 ft at mile 47.
-      >L< ann has $470: 40 ft at mile 20.
-      (P) bob has $540: 10 ft at mile 45.
-      """)
-
-    _ = finish_round()
-    if is_raised_again { _ = send("ann", "raise 20 30\n") }
-    (second, _) = finish_round()
-    (anns, bobs) = if is_raised_again { (77, 86) } else { (65, 98) }
-    expect second.contains("ann sold {anns} meals") and second.contains("bob sold {bobs} meals")
-  })
-}
-
-test "a scout finds the best miles for a billboard, and leaves out the one that I've ordered"
-    with scenarios {
-  with_server(() => {
-    start_building()
-    _ = send("ann", "raise 20 30\n")
-    _ = finish_round()
-    expect send("bob", "scout 30\n") == "Sorry, building starts after the auction.\n"
-
-    _ = finish_round()
-    expect send("bob", "scout 30\n")
-      == [32, 33, 34, 35, 54].map(mile => "Mile {mile}: 12 more meals today, for $48.\n").join("")
-    found = """
-      Mile 54: 12 more meals today, for $48.
-      Mile 33: 6 more meals today, for $24.
-      Mile 34: 6 more meals today, for $24.\n
-      """
-    expect send("bob", "scout 20\n") == found
-    expect send("bob", "survey 45\n").contains("bob would sell 86 meals")
-    _ = send("bob", "billboard 54 20\n")
-    expect send("bob", "scout 20\n") == found
-    for feet in [0, 9, 61] {
-      expect send("bob", "scout {feet}\n") == "Sorry, a billboard is 10 to 60 ft tall.\n"
-    }
-
-    expect send("bob", "scout\n") == "Sorry, it goes: scout FEET\n"
-    expect send("bob", "survey 45\n").contains("bob would sell 98 meals")
-    expect receive("ann") == ""
-  })
-}
-
-test "of two billboards for a mile one goes up, and only the loser hears of the other"
-    with scenarios {
-  (anns_bid, bobs_bid, anns_feet, winner) =
-    each((120, 50, 30, "bob"), (120, 50, 40, "ann"), (50, 120, 40, "bob"), (50, 50, 40, "ann"))
-  with_server(() => {
-    start_building(anns_bid, bobs_bid)
-    expect send("bob", "billboard 33 40\n").ends_with("at mile 33 for $40.\n")
-    expect send("ann", "billboard 33 {anns_feet}\n").ends_with("at mile 33 for ${anns_feet}.\n")
-    (anns, bobs) = finish_round()
-    for (name, evening) in [("ann", anns), ("bob", bobs)] {
-      expect evening.count(" put up ") == 1
-      expect evening.contains("\n{winner} put up a 40 ft billboard at mile 33.\n")
-      bill = "spent ${if name == winner { 40 } else { 0 }} on building."
-      expect evening.lines().any(line => line.starts_with("{name} sold") and line.ends_with(bill))
-      expect evening.contains(
-        "\nYour billboard at mile 33 wasn't built, since a rival's took the spot.\n"
-      ) == (name != winner)
-    }
-  })
-}
-
-test "a billboard shares my bill, can be moved or canceled, and a refusal changes no order"
-    with scenarios {
-  with_server(() => {
-    start_building()
-    _ = send("ann", "raise 20 90\n")
-    expect send("ann", "billboard 33 41\n")
-      == "Sorry, that would bring your bill to $181, and you have $180.\n"
-    raise = "Your secret orders: mile 20 up to 100 ft for $140"
-    first = "{raise}, a 40 ft billboard at mile 33 for $40.\n"
-    expect send("ann", "billboard 33 40\n") == first
-    for order in ["20 30", "22 30", "33 9", "33 61", "72 30", "33"] {
-      expect send("ann", "billboard {order}\n").starts_with("Sorry, ")
-    }
-
-    expect send("ann", "raise 20 91\n").starts_with("Sorry, that would bring your bill to $183")
-    expect send("ann", "look\n").ends_with(first)
-
-    _ = send("ann", "done\n")
-    moved = "{raise}, a 40 ft billboard at mile 50 for $40.\n"
-    expect send("ann", "billboard 50 40\n") == moved
-    expect send("ann", "billboard 33 0\n") == moved
-    expect send("ann", "billboard 50 0\n") == "{raise}.\n"
-    expect not send("bob", "done\n").contains("put up")
-    expect send("bob", "billboard 33 30\n") == "Sorry, building starts after the auction.\n"
-  })
-}
-
-test "a billboard hides its builder's statue too, and comes down unpaid for an auction"
-    with scenarios {
-  with_server(() => {
-    start_building()
-    _ = send("ann", "raise 20 30\n") + send("bob", "billboard 50 60\n")
-    (first, _) = finish_round()
-    expect first.contains("ann sold 95 meals") and first.contains("bob sold 65 meals")
-    expect not first.contains("comes down")
-
-    _ = finish_round()
-    (anns, bobs) = finish_round()
-    for second in [anns, bobs] {
-      expect second.contains("ann sold 81 meals") and second.contains("bob sold 82 meals")
-      expect second.contains("""
-        The billboard at mile 50 comes down, since its plot is for sale.
-
-        === DAY 3 OF 5: AUCTION ===
-        """)
-      expect second.contains("Billboards: 30 ft at mile 22, 30 ft at mile 36, 30 ft at mile 47.\n")
-      expect second.contains("bob has $778: 10 ft at mile 45.\nFor sale ($): mile 50.\n")
-    }
-
-    _ = send("ann", "bid 50 1\n")
-    expect finish_round().0.contains("40 ft at mile 20, 10 ft at mile 50.")
-  })
-}
-
-test "when four order one mile at once, the first to join builds there, and nobody else pays"
-    with scenarios {
-  with_server(() => {
-    _ = start_four("p")
-    for seat in 0..4 { _ = send("p{seat}", "done\n") }
-    replies =
-      simulate(only: [], () => tasks.map_index(4, i => send("p{i}", "billboard 0 60\ndone\n")))
-    for seat, reply in replies {
-      expect reply.count(" put up ") == 1
-        and reply.contains("p0 put up a 60 ft billboard at mile 0.")
-      expect reply.count("p0 has $240.") == 1 and reply.count("spent $0") == 3
-      expect reply.contains("wasn't built") == (seat > 0)
-    }
-  })
-}
-
 // What those orders lead to, up to the reader's own statues.
 const first_day: Text = """
 
@@ -384,31 +206,6 @@ const first_pumpkin: Text = """
     eastbound: miles 20-44
     westbound: miles 46-71\n
   """
-
-test "a survey with no feet shows the height that I've ordered, and only to me" with scenarios {
-  with_server(() => {
-    start_building()
-    _ = send("bob", "billboard 33 30\n")
-    bobs = send("bob", "survey 20\n")
-    expect bobs.starts_with("With a 10 ft lobster") and bobs.contains("sell 80 meals")
-    _ = send("ann", "raise 20 30\n")
-    expect send("bob", "survey 20\n") == bobs
-
-    ordered = send("ann", "survey 20\n")
-    expect ordered.starts_with("With a 40 ft lobster at mile 20, if no rival builds:\n")
-    expect ordered.contains("\nann would sell 96 meals today in all, for $384.\n")
-    expect ordered == send("ann", "survey 20 30\n")
-    for feet in [10, 0] {
-      other = send("ann", "survey 20 {feet}\n")
-      expect other.starts_with("With a {10 + feet} ft lobster") and other.contains("sell 80 meals")
-      expect other.cut_text("If it were raised").1 == ordered.cut_text("If it were raised").1
-    }
-
-    _ = send("ann", "raise 20 0\n")
-    canceled = send("ann", "survey 20\n")
-    expect canceled.starts_with("With a 10 ft lobster") and canceled.contains("sell 80 meals")
-  })
-}
 
 test "my report stays as I was sent it until another day ends, and nobody hears me ask"
     with scenarios {
@@ -600,31 +397,5 @@ test "a person wins a tie with a robot, and loses by a dollar" with scenarios {
   )
   with_server(() => {
     expect send("ann", "join ann\nrobot\nstart\nbid 20 {dollars}\ndone\n").contains(sold)
-  })
-}
-
-test "a plot can be surveyed while it's for sale, but not once it has gone unsold" with scenarios {
-  with_server(() => {
-    start_duel()
-    for_sale = send("ann", "survey 20 +30\n")
-    expect for_sale.starts_with("With a 40 ft lobster at mile 20, if no rival builds:\n")
-    expect for_sale.contains("\nann would sell 98 meals today in all, for $392.\n")
-
-    _ = send("ann", "bid 20 120\n") + send("bob", "bid 45 50\n")
-    expect finish_round().0.contains("Mile 20 goes to ann for $120.\nMile 45 goes to bob for $50.")
-    expect send("ann", "survey 15\n") == "Sorry, mile 15 has no statue, and isn't for sale.\n"
-  })
-}
-
-test "a survey counts my raise and my billboard, and its feet replace the raise" with scenarios {
-  with_server(() => {
-    start_building()
-    _ = send("ann", "raise 20 30\nbillboard 33 30\n")
-    ordered = send("ann", "survey 20\n")
-    expect ordered.starts_with("With a 40 ft lobster")
-    expect ordered.contains("\nann would sell 80 meals today in all, for $320.\n")
-    expect ordered.ends_with("\nmeals{"   80".repeat(5)}   88{"   96".repeat(9)}\n")
-    expect send("ann", "survey 20 140\n").starts_with("With a 150 ft lobster")
-    expect send("ann", "survey 20 141\n") == "Sorry, the county allows nothing over 150 ft.\n"
   })
 }

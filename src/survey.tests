@@ -1,5 +1,8 @@
+import server/scenarios
 import ./game { Game }
+import ./main { with_server }
 import ./samples
+import ./scenes { finish_round, first_plots, receive, send, start_building, start_duel, start_four }
 
 test "a survey's forecast is what the day brings, when no rival builds" {
   var game = Game(["ann", "bob"], each(0..4))
@@ -99,4 +102,108 @@ test "a scout lists the five best of what playing out the day for each mile brin
   // An order at the best mile makes no difference.
   game.order_billboard(1, gains.find_max_by(gain => gain) else panic("there are miles"), 60)
   expect scout(game.board, 1, game.plan_of(1), feet) == expected.join("\n")
+}
+
+test "a plot can be surveyed while it's for sale, but not once it has gone unsold" with scenarios {
+  with_server(() => {
+    start_duel()
+    for_sale = send("ann", "survey 20 +30\n")
+    expect for_sale.starts_with("With a 40 ft lobster at mile 20, if no rival builds:\n")
+    expect for_sale.contains("\nann would sell 98 meals today in all, for $392.\n")
+
+    _ = send("ann", "bid 20 120\n") + send("bob", "bid 45 50\n")
+    expect finish_round().0.contains("Mile 20 goes to ann for $120.\nMile 45 goes to bob for $50.")
+    expect send("ann", "survey 15\n") == "Sorry, mile 15 has no statue, and isn't for sale.\n"
+  })
+}
+
+test "a survey counts the asker's own raises, whichever seat is theirs" with scenarios {
+  me = each(0..4)
+  with_server(() => {
+    _ = start_four("p")
+    for seat in 0..4 { _ = send("p{seat}", "bid {first_plots[seat]} 1\ndone\n") }
+    _ = receive("p{me}")
+    question = "survey {first_plots[(me + 1) % 4]}\n"
+    before = send("p{me}", question)
+    _ = send("p{me}", "raise {first_plots[me]} 140\n")
+    after = send("p{me}", question)
+    expect after != before
+
+    // The forecast of who captures each mile is what the next day's board shows.
+    for seat in 0..4 {
+      if seat != me { _ = send("p{seat}", "done\n") }
+    }
+
+    next_day = send("p{me}", "done\n")
+    strips = after.lines().filter(line => line.starts_with("east >") or line.starts_with("west <"))
+    expect strips.size == 2 and next_day.contains(strips.join("\n"))
+  })
+}
+
+test "a survey with no feet shows the height that I've ordered, and only to me" with scenarios {
+  with_server(() => {
+    start_building()
+    _ = send("bob", "billboard 33 30\n")
+    bobs = send("bob", "survey 20\n")
+    expect bobs.starts_with("With a 10 ft lobster") and bobs.contains("sell 80 meals")
+    _ = send("ann", "raise 20 30\n")
+    expect send("bob", "survey 20\n") == bobs
+
+    ordered = send("ann", "survey 20\n")
+    expect ordered.starts_with("With a 40 ft lobster at mile 20, if no rival builds:\n")
+    expect ordered.contains("\nann would sell 96 meals today in all, for $384.\n")
+    expect ordered == send("ann", "survey 20 30\n")
+    for feet in [10, 0] {
+      other = send("ann", "survey 20 {feet}\n")
+      expect other.starts_with("With a {10 + feet} ft lobster") and other.contains("sell 80 meals")
+      expect other.cut_text("If it were raised").1 == ordered.cut_text("If it were raised").1
+    }
+
+    _ = send("ann", "raise 20 0\n")
+    canceled = send("ann", "survey 20\n")
+    expect canceled.starts_with("With a 10 ft lobster") and canceled.contains("sell 80 meals")
+  })
+}
+
+test "a survey counts my raise and my billboard, and its feet replace the raise" with scenarios {
+  with_server(() => {
+    start_building()
+    _ = send("ann", "raise 20 30\nbillboard 33 30\n")
+    ordered = send("ann", "survey 20\n")
+    expect ordered.starts_with("With a 40 ft lobster")
+    expect ordered.contains("\nann would sell 80 meals today in all, for $320.\n")
+    expect ordered.ends_with("\nmeals{"   80".repeat(5)}   88{"   96".repeat(9)}\n")
+    expect send("ann", "survey 20 140\n").starts_with("With a 150 ft lobster")
+    expect send("ann", "survey 20 141\n") == "Sorry, the county allows nothing over 150 ft.\n"
+  })
+}
+
+test "a scout finds the best miles for a billboard, and leaves out the one that I've ordered"
+    with scenarios {
+  with_server(() => {
+    start_building()
+    _ = send("ann", "raise 20 30\n")
+    _ = finish_round()
+    expect send("bob", "scout 30\n") == "Sorry, building starts after the auction.\n"
+
+    _ = finish_round()
+    expect send("bob", "scout 30\n")
+      == [32, 33, 34, 35, 54].map(mile => "Mile {mile}: 12 more meals today, for $48.\n").join("")
+    found = """
+      Mile 54: 12 more meals today, for $48.
+      Mile 33: 6 more meals today, for $24.
+      Mile 34: 6 more meals today, for $24.\n
+      """
+    expect send("bob", "scout 20\n") == found
+    expect send("bob", "survey 45\n").contains("bob would sell 86 meals")
+    _ = send("bob", "billboard 54 20\n")
+    expect send("bob", "scout 20\n") == found
+    for feet in [0, 9, 61] {
+      expect send("bob", "scout {feet}\n") == "Sorry, a billboard is 10 to 60 ft tall.\n"
+    }
+
+    expect send("bob", "scout\n") == "Sorry, it goes: scout FEET\n"
+    expect send("bob", "survey 45\n").contains("bob would sell 98 meals")
+    expect receive("ann") == ""
+  })
 }
