@@ -1,8 +1,10 @@
-// These tests run the real main on a simulated network and clock.
+// Scenes of connecting, shutting down and playing a plain game. Other subjects have their own
+// files.
 import tasks
-import server/scenarios { checkpoint, close, send_sigterm, wait, write_bytes }
+import server/scenarios { checkpoint, send_sigterm, wait, write_bytes }
 import ./scenes { receive, send, start_duel }
 
+// Runs the real main on seed 1, with a simulated network and clock.
 pub fn with_server(scenario: fn()) {
   scenarios.run(main, settings: ["--listen", "127.0.0.1:8090", "--seed", "1"], scenario)
 }
@@ -77,44 +79,6 @@ test "a mistyped command is told how it goes, even before joining" with scenario
   })
 }
 
-test "players gather in a room, and any of them can start the game" with scenarios {
-  with_server(() => {
-    expect send("ann", "look\n").ends_with("Sorry, you need to join first. Type: join NAME\n")
-    expect send("ann", "join ann\n").starts_with("Waiting: ann.\n")
-    expect send("ann", "start\n") == "Sorry, you need a rival. Wait for one, or type: robot\n"
-    expect send("ann", "join ann other\n") == "Sorry, you've already joined.\n"
-    expect send("ann", "look\n") == "Sorry, your game hasn't started. Type: start\n"
-    expect send("bob", "join Ann\n").ends_with("Sorry, someone here is already called ann.\n")
-    expect send("cy", "join ann other\n").contains("Waiting: ann.\n")
-    expect send("bob", "join bob\nstart\n").contains("You build the pumpkin.")
-    expect receive("ann").contains("=== DAY 1 OF 5: AUCTION ===")
-    expect send("ann", "robot\n") == "Sorry, your game has already started.\n"
-    expect receive("cy") == ""
-  })
-}
-
-test "someone who leaves a room gives up their place, and robots don't stay alone" with scenarios {
-  with_server(() => {
-    _ = send("ann", "join ann\nrobot\n")
-    expect send("bob", "join bob\n").contains("Waiting: ann, robo-mabel, bob.\n")
-    close("ann")
-    expect receive("bob").starts_with("Waiting: robo-mabel, bob.\n")
-    _ = send("bob", "quit\n")
-    expect send("cy", "join cy\n").contains("Waiting: cy.\n")
-  })
-}
-
-test "of five who join at once, four get a game and one waits for the next" with scenarios {
-  with_server(() => {
-    replies = simulate(only: [], () => tasks.map_index(5, i => send("p{i}", "join p{i}\n")))
-    for name in ["lobster", "pumpkin", "boot", "teapot"] {
-      expect replies.count(reply => reply.contains("You build the {name}.")) == 1
-    }
-
-    expect replies.count(reply => reply.contains("You build")) == 4
-  })
-}
-
 test "without a seed, each game has hills of its own" with scenarios {
   scenarios.run(main, settings: ["--listen", "127.0.0.1:8090"], () => {
     for player in ["first", "second"] { _ = send(player, "join ann\nrobot\nstart\n") }
@@ -159,58 +123,5 @@ test "when two tie and finish at once, the plot is sold once and the round close
       expect reply.count("=== SOLD ===") == 1 and not reply.contains("END OF DAY")
       expect reply.count("has $0: 10 ft at mile 20.") == 1 and reply.count("has $300.") == 1
     }
-  })
-}
-
-test "robots play their turns as soon as the people are done" with scenarios {
-  with_server(() => {
-    game = send("ann", "join ann\nrobot\nrobot\nrobot\n" + "done\n".repeat(10))
-    expect game.contains(">L< ann has $300.\n(P) robo-mabel has")
-    expect game.contains("robo-flo raised the teapot")
-    expect game.ends_with(" wins!\nType join NAME to play again.\n")
-  })
-}
-
-test "a robot plays from the first seat, when whoever opened the room has left" with scenarios {
-  with_server(() => {
-    _ = send("ann", "join ann\nrobot\n")
-    _ = send("bob", "join bob\n")
-    _ = send("ann", "quit\n")
-    game = send("bob", "start\ndone\n")
-    expect game.contains("You build the pumpkin.") and game.contains("goes to robo-mabel for")
-  })
-}
-
-test "three robots play a whole game the same way each time" with scenarios {
-  with_server(() => {
-    transcript = send("ann", "join ann\nrobot\nrobot\nrobot\n" + "done\n".repeat(10))
-    opening = transcript.cut_text("=== END OF DAY 1 ===").0
-    expect opening.contains("\nMile 4 goes to robo-mabel for $98.\n")
-    expect opening.contains("\nMile 15 goes to robo-flo for $138.\n")
-    expect opening.contains("\nMile 20 goes to robo-gus for $118.\n")
-    expect transcript.ends_with("""
-
-      Billboards: 10 ft at mile 3, 20 ft at mile 5, 30 ft at mile 14,
-          20 ft at mile 16, 30 ft at mile 22, 30 ft at mile 36, 10 ft at mile 42,
-          30 ft at mile 47.
-      >L< ann has $300.
-      (P) robo-mabel has $210: 110 ft at mile 4, 20 ft at mile 54.
-      [B_ robo-gus has $1032: 90 ft at mile 20, 10 ft at mile 29, 10 ft at mile 34,
-          50 ft at mile 59.
-      cT/ robo-flo has $1171: 10 ft at mile 11, 100 ft at mile 15, 80 ft at mile 25,
-          70 ft at mile 41, 10 ft at mile 65.
-      robo-flo wins!
-      Type join NAME to play again.\n
-      """)
-  })
-}
-
-test "a person wins a tie with a robot, and loses by a dollar" with scenarios {
-  (dollars, sold) = each(
-    ("$98", "Mile 15 goes to robo-mabel for $98.\nMile 20 goes to ann for $98.\n"),
-    ("97", "Mile 15 goes unsold.\nMile 20 goes to robo-mabel for $98.\n"),
-  )
-  with_server(() => {
-    expect send("ann", "join ann\nrobot\nstart\nbid 20 {dollars}\ndone\n").contains(sold)
   })
 }

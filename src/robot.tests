@@ -1,5 +1,8 @@
+import server/scenarios
 import ./game { Game }
+import ./main { with_server }
 import ./samples { road_with }
+import ./scenes { send }
 
 test "a robot builds just enough to be seen over a hill, if it can pay and the trade is worth it" {
   var board = Game(["ann", "bob"], 1).board
@@ -81,4 +84,57 @@ test "on any hills, and however little cash is left, a robot's orders are accept
   }
 
   expect game.board.phase is :over
+}
+
+test "robots play their turns as soon as the people are done" with scenarios {
+  with_server(() => {
+    game = send("ann", "join ann\nrobot\nrobot\nrobot\n" + "done\n".repeat(10))
+    expect game.contains(">L< ann has $300.\n(P) robo-mabel has")
+    expect game.contains("robo-flo raised the teapot")
+    expect game.ends_with(" wins!\nType join NAME to play again.\n")
+  })
+}
+
+test "three robots play a whole game the same way each time" with scenarios {
+  with_server(() => {
+    transcript = send("ann", "join ann\nrobot\nrobot\nrobot\n" + "done\n".repeat(10))
+    opening = transcript.cut_text("=== END OF DAY 1 ===").0
+    expect opening.contains("\nMile 4 goes to robo-mabel for $98.\n")
+    expect opening.contains("\nMile 15 goes to robo-flo for $138.\n")
+    expect opening.contains("\nMile 20 goes to robo-gus for $118.\n")
+    expect transcript.ends_with("""
+
+      Billboards: 10 ft at mile 3, 20 ft at mile 5, 30 ft at mile 14,
+          20 ft at mile 16, 30 ft at mile 22, 30 ft at mile 36, 10 ft at mile 42,
+          30 ft at mile 47.
+      >L< ann has $300.
+      (P) robo-mabel has $210: 110 ft at mile 4, 20 ft at mile 54.
+      [B_ robo-gus has $1032: 90 ft at mile 20, 10 ft at mile 29, 10 ft at mile 34,
+          50 ft at mile 59.
+      cT/ robo-flo has $1171: 10 ft at mile 11, 100 ft at mile 15, 80 ft at mile 25,
+          70 ft at mile 41, 10 ft at mile 65.
+      robo-flo wins!
+      Type join NAME to play again.\n
+      """)
+  })
+}
+
+test "a person wins a tie with a robot, and loses by a dollar" with scenarios {
+  (dollars, sold) = each(
+    ("$98", "Mile 15 goes to robo-mabel for $98.\nMile 20 goes to ann for $98.\n"),
+    ("97", "Mile 15 goes unsold.\nMile 20 goes to robo-mabel for $98.\n"),
+  )
+  with_server(() => {
+    expect send("ann", "join ann\nrobot\nstart\nbid 20 {dollars}\ndone\n").contains(sold)
+  })
+}
+
+test "a robot plays from the first seat, when whoever opened the room has left" with scenarios {
+  with_server(() => {
+    _ = send("ann", "join ann\nrobot\n")
+    _ = send("bob", "join bob\n")
+    _ = send("ann", "quit\n")
+    game = send("bob", "start\ndone\n")
+    expect game.contains("You build the pumpkin.") and game.contains("goes to robo-mabel for")
+  })
 }
