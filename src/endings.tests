@@ -1,11 +1,14 @@
 // How a game ends, and what its keys get afterward.
 import tasks
 import server/scenarios { close, wait }
+import ./mail { Outbox }
 import ./main { with_server }
+import ./samples { OneOfThree }
 import ./scenes {
   Keys, ending_in, finish_round, reach_the_last_round, receive, rejoin_line, send, send_until,
   start_duel,
 }
+import ./state { Bench, Party, TurnStep }
 
 test "three who only type done share the win" with scenarios {
   with_server(() => {
@@ -100,4 +103,68 @@ test "a rejoin that races with the game's last done gets the ending once, either
       simulate(only: [], () => tasks.all(() => send("ann", "done\n"), () => send("bob", key)))
     expect ending_in(reply) == send("bob", key) and reply.contains(bobs_last_day)
   })
+}
+
+// Plays up to the last round, in which each of three owners orders a billboard for the same mile.
+fn order_last_billboards(edit bench: Bench, billboards: [u8; 3]) -> Party {
+  party = bench.start_game(["p0", "p1", "p2"])
+  for seat, plot in [15, 20, 45] { bench.say(party.clients[seat], "bid {plot} 1") }
+  bench.finish_rounds(party, 9)
+  for seat, client in party.clients {
+    bench.say(client, "billboard 10 {billboards[seat] % 4 * 10}")
+    bench.collect(client)
+  }
+
+  party
+}
+
+test "however players leave and the game ends, each key gets what its seat would have been sent" (
+  billboards: [u8; 3],
+  first_done: OneOfThree,
+  steps: [(OneOfThree, TurnStep); 6],
+) {
+  var bench = Bench()
+  stayers = order_last_billboards(edit bench, billboards)
+  bench.finish_rounds(stayers, 1)
+  endings = stayers.clients.map(client => ending_in(bench.collect(client).text))
+
+  var party = order_last_billboards(edit bench, billboards)
+  bench.take_step(edit party, first_done, :done)
+  for (who, step) in steps { bench.take_step(edit party, who, step) }
+
+  // If the round is still open, its clock ends the game.
+  for _ in 0..2 { bench.take_step(edit party, 0, :wait(11)) }
+  were_hung_up = party.clients.map(client => bench.collect(client).is_last)
+  for seat in [0, 1, 2, 0] {
+    expect bench.ask("rejoin {party.keys[seat].expose()}") == Outbox { text: endings[seat] }
+  }
+
+  for at, client in party.clients {
+    expect bench.collect(client) == Outbox { is_last: were_hung_up[at] }
+  }
+}
+
+// Two visitors play this many rounds of a game, and hang up. Returns a line that rejoins it.
+fn play_and_leave(edit bench: Bench, rounds: Size) -> Text {
+  party = bench.start_game(["p0", "p1"])
+  bench.finish_rounds(party, rounds)
+  for client in party.clients { bench.disconnect(client) }
+  "rejoin {party.keys[0].expose()}"
+}
+
+test "endings are kept for the last thousand games to finish, whatever is deserted" {
+  var bench = Bench()
+  oldest = play_and_leave(edit bench, rounds: 10)
+  ending = bench.ask(oldest)
+  expect ending.text.contains("=== GAME OVER ===") and not ending.is_last
+
+  finished = List.filled_by(999, _ => play_and_leave(edit bench, rounds: 10))
+  deserted = List.filled_by(1001, _ => play_and_leave(edit bench, rounds: 0))
+  wrong = Outbox { text: "No game in progress has that key. Goodbye.\n", is_last: true }
+  expect bench.ask(oldest) == ending and bench.ask(deserted[0]) == wrong
+
+  _ = play_and_leave(edit bench, rounds: 10)
+  expect bench.ask(oldest) == wrong and bench.ask(finished[0]) == ending
+  expect bench.endings_kept() == 2 * 1000
+  expect bench.ask(deserted[1]).text.contains("DAY 1 OF 5: AUCTION")
 }

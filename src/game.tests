@@ -1,3 +1,5 @@
+import ./samples { OneOfThree }
+
 fn new_game() -> Game { Game(["ann", "bob"], 1) }
 
 test "the higher bidder pays their bid and gets a statue, and the other pays nothing" {
@@ -178,8 +180,6 @@ test "a billboard replaces my earlier one, shares a bill with my raises, and is 
   expect next_day.road == day.road
   expect game.board.cash[0] == 4 * (day.meals[0] + next_day.meals[0])
 }
-
-type OneOfThree = Int where 0 <= it < 3
 
 // Each owner pays $0 to $2 for a plot, and then asks for 0, 20 or 40 ft at mile 32, 33 or 34.
 test "of the billboards for a mile, only the tallest, poorest and earliest is built and billed" (

@@ -2,7 +2,9 @@
 import tasks
 import server/scenarios { close, main_host, wait }
 import ./main { with_server }
+import ./refusal { because }
 import ./scenes { Keys, finish_round, receive, send, send_until, start_duel }
+import ./state { Bench }
 
 const too_late: Text = "Sorry, that round has just closed, and this is a new one.\n"
 
@@ -101,4 +103,26 @@ test "a game that the clock ends doesn't make a done late in my next one" with s
     _ = send("ann", "done\n") + send_until("bob", "", seen => seen.contains("play again"))
     expect send("bob", "join bob\nrobot\nstart\ndone\n").contains("DAY 1 OF 5: BUILDING")
   })
+}
+
+test "a done is late until its connection has caught up with every Time's up, however long it takes" {
+  var bench = Bench()
+  [ann, bob] = bench.start_game(["ann", "bob"]).clients else panic("two were seated")
+  late = because("that round has just closed, and this is a new one.")
+  for _ in 0..2 {
+    bench.run(ann, "done")
+    _ = tasks.sleep(2m)
+    for _ in 0..2 { bench.ring_alarms() }
+    _ = tasks.sleep(1m)
+    bench.catch_up(ann)
+
+    // The second time around, this is the end of the earlier one.
+    bench.state.mail.end_time_up(bob)
+    expect bench.run(bob, "done") fails late
+    bench.collect(bob)
+    expect bench.run(bob, "done") fails late
+  }
+
+  bench.state.mail.end_time_up(bob)
+  bench.run(bob, "done")
 }

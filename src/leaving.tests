@@ -1,8 +1,11 @@
 // Being cut off, quitting, and who a round waits for afterward.
 import tasks
 import server/scenarios { close, wait, write_bytes }
+import ./mail { ClientId }
 import ./main { with_server }
+import ./samples { OneOfThree }
 import ./scenes { receive, rejoin_line, send, start_building, start_duel, start_four }
+import ./state { Bench, Party, TurnStep }
 
 // Expects ann to hear that the clock has closed the round, 120 seconds from now and no sooner.
 fn expect_two_minutes_until(title: Str) {
@@ -173,4 +176,142 @@ test "a billboard order outlasts a cut-off and a quit" with scenarios {
     expect evening.contains("spent $0 on building.\nbob sold")
     expect evening.contains("spent $30 on building.")
   })
+}
+
+// A plain model of who a round waits for and when it closes, with its times in seconds.
+type Model {
+  players: [Player; 3] = [Player {}; 3],
+  round: Int = 0,
+  now: Int = 0,
+  deadline: Int? = none,
+  timed_out_at: Int? = none,
+  news: List<Text> = [],  // what everyone who's connected has yet to be told
+}
+
+data Player {
+  is_awaited: Bool = true,
+  is_done: Bool = false,
+  has_quit: Bool = false,
+  cut_off_at: Int? = none,
+}
+
+fn Model.is_over(self) -> Bool { @round == 10 }
+
+fn Model.is_here(self, seat: Int) -> Bool {
+  not @players[seat].has_quit and @players[seat].cut_off_at is none
+}
+
+fn Model.title(self) -> Text {
+  if @is_over() { return "=== GAME OVER ===" }
+  "=== DAY {@round / 2 + 1} OF 5: {if @round % 2 == 0 { "AUCTION" } else { "BUILDING" }} ==="
+}
+
+fn Model.next_round(edit self) {
+  @round += 1
+  @deadline = none
+  @news.push(@title())
+  for edit player in @players {
+    player.is_done = false
+    player.is_awaited = if player.cut_off_at is some(at) {
+      @now < at + 120
+    } else {
+      not player.has_quit
+    }
+  }
+}
+
+fn Model.finish(edit self, who: OneOfThree) {
+  is_too_late = @timed_out_at == @now
+  if @players[who].is_done or is_too_late { return }
+  @players[who].is_done = true
+  @players[who].is_awaited = false
+  awaited = [0, 1, 2].filter(seat => @players[seat].is_awaited).map(seat => "p{seat}")
+  if awaited.is_empty() { return @next_round() }
+  @news.push("p{who} is done. Waiting for {awaited.join(", ")}.")
+  @deadline = @deadline else (@now + 120)
+}
+
+fn Model.quit(edit self, who: OneOfThree) {
+  @players[who].has_quit = true
+  @players[who].is_awaited = false
+  if @players.any(player => player.is_done) and not @players.any(player => player.is_awaited) {
+    @next_round()
+  }
+}
+
+fn Model.rejoin(edit self, who: OneOfThree) {
+  is_done = @players[who].is_done
+  @players[who] = Player { is_awaited: not is_done, is_done }
+}
+
+fn Model.follow(edit self, who: OneOfThree, step: TurnStep) {
+  match step {
+    :done => @finish(who)
+    :drop => @players[who].cut_off_at = @now
+    :quit => @quit(who)
+    :reconnect => @rejoin(who)
+    else => panic("time passes by pass_ten_seconds")
+  }
+}
+
+fn Model.pass_ten_seconds(edit self) {
+  @now += 10
+  if @deadline == @now {
+    @timed_out_at = @now
+    @next_round()
+  }
+}
+
+// Reads a client's mail, and returns the lines that say which round it is and who it waits for.
+fn round_news(edit bench: Bench, client: ClientId) -> List<Text> {
+  text = bench.collect(client).text
+  text.lines()
+    .filter(
+      line => line.starts_with("=== DAY") or line.contains("OVER") or line.contains("done. W")
+    )
+    .map(line => "{line}")
+}
+
+// Everyone who's here has been told the model's news, and the game is over just if the model's is.
+fn expect_agreement(edit bench: Bench, party: Party, edit model: Model) {
+  for seat, client in party.clients {
+    expect round_news(edit bench, client) == if model.is_here(seat) { model.news } else { [] }
+  }
+
+  model.news.clear()
+  expect bench.has_games() != model.is_over()
+}
+
+test "however three players come and go, each round waits for just those that it should" (
+  steps: [(OneOfThree, TurnStep); 80],
+) {
+  var bench = Bench(), model = Model {}
+  var party = bench.start_game(["p0", "p1", "p2"])
+  model.news.push(model.title())
+  expect_agreement(edit bench, party, edit model)
+  for (who, step) in steps {
+    if model.is_over() { return }
+    if step is :wait(tens) {
+      // The clocks are checked every ten seconds.
+      for _ in 0..tens {
+        bench.take_step(edit party, who, :wait(1))
+        model.pass_ten_seconds()
+        expect_agreement(edit bench, party, edit model)
+      }
+    } else if model.is_here(who) or step is :reconnect {
+      bench.take_step(edit party, who, step)
+      model.follow(who, step)
+      if step is :reconnect {
+        expect round_news(edit bench, party.clients[who]) == [model.title()]
+      }
+
+      if step is :quit {
+        goodbye = bench.collect(party.clients[who])
+        expect goodbye.text == "Drive safely.\n" and goodbye.is_last
+        bench.take_step(edit party, who, :drop)
+      }
+
+      expect_agreement(edit bench, party, edit model)
+    }
+  }
 }

@@ -3,6 +3,7 @@ import ./game { Game }
 import ./main { with_server }
 import ./samples { road_with }
 import ./scenes { send }
+import ./state { Bench }
 
 test "a robot builds just enough to be seen over a hill, if it can pay and the trade is worth it" {
   var board = Game(["ann", "bob"], 1).board
@@ -137,4 +138,22 @@ test "a robot plays from the first seat, when whoever opened the room has left" 
     game = send("bob", "start\ndone\n")
     expect game.contains("You build the pumpkin.") and game.contains("goes to robo-mabel for")
   })
+}
+
+test "on twenty seeds, three robots play to the end, and put up billboards" {
+  var billboards = 0
+  for seed in 0..20 {
+    var bench = Bench(seed), transcript = ""
+    ann = bench.start_game(["ann"], robots: 3).clients[0]
+    for _ in 0..10 {
+      bench.say(ann, "done")
+      transcript.add(bench.collect(ann).text)
+    }
+
+    expect transcript.contains("=== GAME OVER ===")
+    billboards += transcript.lines()
+      .count(line => line.starts_with("robo-") and line.contains(" put up a "))
+  }
+
+  expect billboards > 0
 }

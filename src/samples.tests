@@ -1,5 +1,8 @@
-// Roads for tests.
+// Roads and choices for tests.
 import ./road { Ground, Height, Mile, Road, Seat, Spot, Statue }
+
+// With so few values, generated choices often clash.
+pub type OneOfThree = Int where 0 <= it < 3
 
 pub fn flat_road() -> Road { Road { spots: [Spot { ground: 0 }; road.miles] } }
 

@@ -1,4 +1,5 @@
-import ./scenes { ending_in }
+// A bench that drives the server's state directly, and tests of what that state keeps track of.
+import ./samples { OneOfThree }
 
 // The server's state without its sockets, for tests that need more games or steps than a scene has
 // time for.
@@ -53,6 +54,8 @@ pub fn Bench.ring_alarms(edit self) {
 
 pub fn Bench.has_games(self) -> Bool { not @state.keys.is_empty() }
 
+pub fn Bench.endings_kept(self) -> Size { @state.endings.size() }
+
 // Some visitors' connections, and their keys if they've been seated together.
 pub data Party { clients: List<ClientId>, keys: List<SeatKey> = [] }
 
@@ -75,101 +78,6 @@ pub fn Bench.finish_rounds(edit self, party: Party, rounds: Size) {
   }
 }
 
-test "a done is late until its connection has caught up with every Time's up, however long it takes" {
-  var bench = Bench()
-  [ann, bob] = bench.start_game(["ann", "bob"]).clients else panic("two were seated")
-  late = because("that round has just closed, and this is a new one.")
-  for _ in 0..2 {
-    bench.run(ann, "done")
-    _ = tasks.sleep(2m)
-    for _ in 0..2 { bench.ring_alarms() }
-    _ = tasks.sleep(1m)
-    bench.catch_up(ann)
-
-    // The second time around, this is the end of the earlier one.
-    bench.state.mail.end_time_up(bob)
-    expect bench.run(bob, "done") fails late
-    bench.collect(bob)
-    expect bench.run(bob, "done") fails late
-  }
-
-  bench.state.mail.end_time_up(bob)
-  bench.run(bob, "done")
-}
-
-test "only the newest deserted games are kept" {
-  var bench = Bench()
-  for _ in 0..max_deserted + 2 {
-    bench.disconnect(bench.start_game(["ann"], robots: 1).clients[0])
-  }
-
-  state = bench.state
-  expect (state.contests.size(), state.keys.size()) == (max_deserted, max_deserted)
-  expect not state.contests.has(ContestId(2)) and state.contests.has(ContestId(3))
-}
-
-test "a game that ends as its last player quits doesn't push out a deserted one" {
-  var bench = Bench()
-  for _ in 0..max_deserted {
-    client = bench.start_game(["ann"], robots: 1).clients[0]
-    bench.say(client, "quit")
-    bench.disconnect(client)
-  }
-
-  party = bench.start_game(["ann", "bob"])
-  bench.finish_rounds(party, 9)
-  bench.say(party.clients[0], "done")
-  for client in party.clients { bench.say(client, "quit") }
-
-  state = bench.state
-  expect (state.contests.size(), state.deserted.size()) == (max_deserted, max_deserted)
-  expect state.contests.has(ContestId(1))
-}
-
-// Two visitors play this many rounds of a game, and hang up. Returns a line that rejoins it.
-fn play_and_leave(edit bench: Bench, rounds: Size) -> Text {
-  party = bench.start_game(["p0", "p1"])
-  bench.finish_rounds(party, rounds)
-  for client in party.clients { bench.disconnect(client) }
-  "rejoin {party.keys[0].expose()}"
-}
-
-test "endings are kept for the last thousand games to finish, whatever is deserted" {
-  var bench = Bench()
-  oldest = play_and_leave(edit bench, rounds: 10)
-  ending = bench.ask(oldest)
-  expect ending.text.contains("=== GAME OVER ===") and not ending.is_last
-
-  finished = List.filled_by(999, _ => play_and_leave(edit bench, rounds: 10))
-  deserted = List.filled_by(1001, _ => play_and_leave(edit bench, rounds: 0))
-  wrong = mail.Outbox { text: "No game in progress has that key. Goodbye.\n", is_last: true }
-  expect bench.ask(oldest) == ending and bench.ask(deserted[0]) == wrong
-
-  _ = play_and_leave(edit bench, rounds: 10)
-  expect bench.ask(oldest) == wrong and bench.ask(finished[0]) == ending
-  expect bench.state.endings.size() == 2 * 1000
-  expect bench.ask(deserted[1]).text.contains("DAY 1 OF 5: AUCTION")
-}
-
-test "on twenty seeds, three robots play to the end, and put up billboards" {
-  var billboards = 0
-  for seed in 0..20 {
-    var bench = Bench(seed), transcript = ""
-    ann = bench.start_game(["ann"], robots: 3).clients[0]
-    for _ in 0..10 {
-      bench.say(ann, "done")
-      transcript.add(bench.collect(ann).text)
-    }
-
-    expect transcript.contains("=== GAME OVER ===")
-    billboards += transcript.lines()
-      .count(line => line.starts_with("robo-") and line.contains(" put up a "))
-  }
-
-  expect billboards > 0
-}
-
-pub type OneOfThree = Int where 0 <= it < 3
 pub type TensOfSeconds = Int where 1 <= it <= 13
 
 // What one of three visitors may do next.
@@ -225,6 +133,35 @@ pub fn Bench.take_step(edit self, edit party: Party, who: OneOfThree, step: Step
       @ring_alarms()
     }
   }
+}
+
+test "only the newest deserted games are kept" {
+  var bench = Bench()
+  for _ in 0..max_deserted + 2 {
+    bench.disconnect(bench.start_game(["ann"], robots: 1).clients[0])
+  }
+
+  state = bench.state
+  expect (state.contests.size(), state.keys.size()) == (max_deserted, max_deserted)
+  expect not state.contests.has(ContestId(2)) and state.contests.has(ContestId(3))
+}
+
+test "a game that ends as its last player quits doesn't push out a deserted one" {
+  var bench = Bench()
+  for _ in 0..max_deserted {
+    client = bench.start_game(["ann"], robots: 1).clients[0]
+    bench.say(client, "quit")
+    bench.disconnect(client)
+  }
+
+  party = bench.start_game(["ann", "bob"])
+  bench.finish_rounds(party, 9)
+  bench.say(party.clients[0], "done")
+  for client in party.clients { bench.say(client, "quit") }
+
+  state = bench.state
+  expect (state.contests.size(), state.deserted.size()) == (max_deserted, max_deserted)
+  expect state.contests.has(ContestId(1))
 }
 
 test "whatever three visitors do, nothing panics and nothing is left behind" (
@@ -283,211 +220,4 @@ test "whatever three visitors do, a key is told once, and news stays in its room
       expect bench.collect(party.clients[other]).text == "{help.welcome}\n"
     }
   }
-}
-
-// A plain model of who a round waits for and when it closes, with its times in seconds.
-type Model {
-  players: [Player; 3] = [Player {}; 3],
-  round: Int = 0,
-  now: Int = 0,
-  deadline: Int? = none,
-  timed_out_at: Int? = none,
-  news: List<Text> = [],  // what everyone who's connected has yet to be told
-}
-
-data Player {
-  is_awaited: Bool = true,
-  is_done: Bool = false,
-  has_quit: Bool = false,
-  cut_off_at: Int? = none,
-}
-
-fn Model.is_over(self) -> Bool { @round == 10 }
-
-fn Model.is_here(self, seat: Int) -> Bool {
-  not @players[seat].has_quit and @players[seat].cut_off_at is none
-}
-
-fn Model.title(self) -> Text {
-  if @is_over() { return "=== GAME OVER ===" }
-  "=== DAY {@round / 2 + 1} OF 5: {if @round % 2 == 0 { "AUCTION" } else { "BUILDING" }} ==="
-}
-
-fn Model.next_round(edit self) {
-  @round += 1
-  @deadline = none
-  @news.push(@title())
-  for edit player in @players {
-    player.is_done = false
-    player.is_awaited = if player.cut_off_at is some(at) {
-      @now < at + 120
-    } else {
-      not player.has_quit
-    }
-  }
-}
-
-fn Model.finish(edit self, who: OneOfThree) {
-  is_too_late = @timed_out_at == @now
-  if @players[who].is_done or is_too_late { return }
-  @players[who].is_done = true
-  @players[who].is_awaited = false
-  awaited = [0, 1, 2].filter(seat => @players[seat].is_awaited).map(seat => "p{seat}")
-  if awaited.is_empty() { return @next_round() }
-  @news.push("p{who} is done. Waiting for {awaited.join(", ")}.")
-  @deadline = @deadline else (@now + 120)
-}
-
-fn Model.quit(edit self, who: OneOfThree) {
-  @players[who].has_quit = true
-  @players[who].is_awaited = false
-  if @players.any(player => player.is_done) and not @players.any(player => player.is_awaited) {
-    @next_round()
-  }
-}
-
-fn Model.rejoin(edit self, who: OneOfThree) {
-  is_done = @players[who].is_done
-  @players[who] = Player { is_awaited: not is_done, is_done }
-}
-
-fn Model.follow(edit self, who: OneOfThree, step: TurnStep) {
-  match step {
-    :done => @finish(who)
-    :drop => @players[who].cut_off_at = @now
-    :quit => @quit(who)
-    :reconnect => @rejoin(who)
-    else => panic("time passes by pass_ten_seconds")
-  }
-}
-
-fn Model.pass_ten_seconds(edit self) {
-  @now += 10
-  if @deadline == @now {
-    @timed_out_at = @now
-    @next_round()
-  }
-}
-
-// Reads a client's mail, and returns the lines that say which round it is and who it waits for.
-fn round_news(edit bench: Bench, client: ClientId) -> List<Text> {
-  text = bench.collect(client).text
-  text.lines()
-    .filter(
-      line => line.starts_with("=== DAY") or line.contains("OVER") or line.contains("done. W")
-    )
-    .map(line => "{line}")
-}
-
-// Everyone who's here has been told the model's news, and the game is over just if the model's is.
-fn expect_agreement(edit bench: Bench, party: Party, edit model: Model) {
-  for seat, client in party.clients {
-    expect round_news(edit bench, client) == if model.is_here(seat) { model.news } else { [] }
-  }
-
-  model.news.clear()
-  expect bench.has_games() != model.is_over()
-}
-
-test "however three players come and go, each round waits for just those that it should" (
-  steps: [(OneOfThree, TurnStep); 80],
-) {
-  var bench = Bench(), model = Model {}
-  var party = bench.start_game(["p0", "p1", "p2"])
-  model.news.push(model.title())
-  expect_agreement(edit bench, party, edit model)
-  for (who, step) in steps {
-    if model.is_over() { return }
-    if step is :wait(tens) {
-      // The clocks are checked every ten seconds.
-      for _ in 0..tens {
-        bench.take_step(edit party, who, :wait(1))
-        model.pass_ten_seconds()
-        expect_agreement(edit bench, party, edit model)
-      }
-    } else if model.is_here(who) or step is :reconnect {
-      bench.take_step(edit party, who, step)
-      model.follow(who, step)
-      if step is :reconnect {
-        expect round_news(edit bench, party.clients[who]) == [model.title()]
-      }
-
-      if step is :quit {
-        goodbye = bench.collect(party.clients[who])
-        expect goodbye.text == "Drive safely.\n" and goodbye.is_last
-        bench.take_step(edit party, who, :drop)
-      }
-
-      expect_agreement(edit bench, party, edit model)
-    }
-  }
-}
-
-// Plays up to the last round, in which each of three owners orders a billboard for the same mile.
-fn order_last_billboards(edit bench: Bench, billboards: [u8; 3]) -> Party {
-  party = bench.start_game(["p0", "p1", "p2"])
-  for seat, plot in [15, 20, 45] { bench.say(party.clients[seat], "bid {plot} 1") }
-  bench.finish_rounds(party, 9)
-  for seat, client in party.clients {
-    bench.say(client, "billboard 10 {billboards[seat] % 4 * 10}")
-    bench.collect(client)
-  }
-
-  party
-}
-
-test "however players leave and the game ends, each key gets what its seat would have been sent" (
-  billboards: [u8; 3],
-  first_done: OneOfThree,
-  steps: [(OneOfThree, TurnStep); 6],
-) {
-  var bench = Bench()
-  stayers = order_last_billboards(edit bench, billboards)
-  bench.finish_rounds(stayers, 1)
-  endings = stayers.clients.map(client => ending_in(bench.collect(client).text))
-
-  var party = order_last_billboards(edit bench, billboards)
-  bench.take_step(edit party, first_done, :done)
-  for (who, step) in steps { bench.take_step(edit party, who, step) }
-
-  // If the round is still open, its clock ends the game.
-  for _ in 0..2 { bench.take_step(edit party, 0, :wait(11)) }
-  were_hung_up = party.clients.map(client => bench.collect(client).is_last)
-  for seat in [0, 1, 2, 0] {
-    expect bench.ask("rejoin {party.keys[seat].expose()}") == mail.Outbox { text: endings[seat] }
-  }
-
-  for at, client in party.clients {
-    expect bench.collect(client) == mail.Outbox { is_last: were_hung_up[at] }
-  }
-}
-
-test "whatever I've ordered, a survey of any statue with no feet is what the day then brings" (
-  orders: [(Bool, u8); 3],
-  billboard_mile: u8,
-  surveyed: OneOfThree,
-) {
-  var bench = Bench()
-  [ann, bob] = bench.start_game(["ann", "bob"]).clients else panic("two were seated")
-  for line in ["bid 45 1", "done"] { bench.say(bob, line) }
-  for line in ["bid 20 1", "done", "done"] { bench.say(ann, line) }
-  for _ in 0..2 { bench.say(bob, "done") }
-  for line in ["bid 4 1", "done", "billboard {billboard_mile % 72} 40"] { bench.say(ann, line) }
-
-  for (is_first, feet) in orders {
-    bench.say(ann, "raise {if is_first { 20 } else { 4 }} {feet}")
-  }
-
-  (mile, owner) = [(20, "ann"), (4, "ann"), (45, "bob")][surveyed]
-  bench.collect(ann)
-  bench.say(ann, "survey {mile}")
-  forecast = bench.collect(ann).text
-  for client in [bob, ann] { bench.say(client, "done") }
-  day_end = bench.collect(ann).text
-
-  [_, _, height, ..] = forecast.words().list() else panic("a survey begins with the height")
-  holdings = day_end.lines().first_where(line => line.contains(" {owner} has $")) else ""
-  expect holdings.contains(" {height} ft at mile {mile}")
-  meals = (forecast.cut_text(" would sell ").1 else "").cut(' ').0
-  expect day_end.contains("\n{owner} sold {meals} meal")
 }

@@ -1,8 +1,9 @@
 import server/scenarios
 import ./game { Game }
 import ./main { with_server }
-import ./samples
+import ./samples { OneOfThree }
 import ./scenes { finish_round, first_plots, receive, send, start_building, start_duel, start_four }
+import ./state { Bench }
 
 test "a survey's forecast is what the day brings, when no rival builds" {
   var game = Game(["ann", "bob"], each(0..4))
@@ -206,4 +207,34 @@ test "a scout finds the best miles for a billboard, and leaves out the one that 
     expect send("bob", "survey 45\n").contains("bob would sell 98 meals")
     expect receive("ann") == ""
   })
+}
+
+test "whatever I've ordered, a survey of any statue with no feet is what the day then brings" (
+  orders: [(Bool, u8); 3],
+  billboard_mile: u8,
+  surveyed: OneOfThree,
+) {
+  var bench = Bench()
+  [ann, bob] = bench.start_game(["ann", "bob"]).clients else panic("two were seated")
+  for line in ["bid 45 1", "done"] { bench.say(bob, line) }
+  for line in ["bid 20 1", "done", "done"] { bench.say(ann, line) }
+  for _ in 0..2 { bench.say(bob, "done") }
+  for line in ["bid 4 1", "done", "billboard {billboard_mile % 72} 40"] { bench.say(ann, line) }
+
+  for (is_first, feet) in orders {
+    bench.say(ann, "raise {if is_first { 20 } else { 4 }} {feet}")
+  }
+
+  (mile, owner) = [(20, "ann"), (4, "ann"), (45, "bob")][surveyed]
+  bench.collect(ann)
+  bench.say(ann, "survey {mile}")
+  forecast = bench.collect(ann).text
+  for client in [bob, ann] { bench.say(client, "done") }
+  day_end = bench.collect(ann).text
+
+  [_, _, height, ..] = forecast.words().list() else panic("a survey begins with the height")
+  holdings = day_end.lines().first_where(line => line.contains(" {owner} has $")) else ""
+  expect holdings.contains(" {height} ft at mile {mile}")
+  meals = (forecast.cut_text(" would sell ").1 else "").cut(' ').0
+  expect day_end.contains("\n{owner} sold {meals} meal")
 }
