@@ -6,6 +6,7 @@ import shared_state { Tx }
 import ./command { Move }
 import ./game { Day, Game }
 import ./mail { ClientId, Mail }
+import ./person { Attention, Person, is_awaited, is_robots, sits_at, starts_afresh }
 import ./picture
 import ./refusal { Refusal, because }
 import ./report
@@ -22,31 +23,7 @@ const warning_time = 20s
 // A `done` that arrives this soon after the clock ran out was meant for the round that closed.
 pub const late_done_time = 3s
 
-// A round that opens less than this long after someone was cut off still waits for them.
-const grace_time = 2m
-
 type Countdown = stopped | running(ends: MonotonicTime, has_warned: Bool) | ran_out(MonotonicTime)
-
-// A round waits only for those who are thinking.
-type Attention = thinking | done | away
-
-type Presence = connected(ClientId) | cut_off(MonotonicTime) | quit
-
-// Whoever has `key` can take over the seat.
-data Person { seat: Seat, key: SeatKey, presence: Presence, attention: Attention = :thinking }
-
-fn Person.client(self) -> ClientId? {
-  if @presence is :connected(client) { client } else { none }
-}
-
-// Whether a round that opens now waits for this person.
-fn Person.is_expected(self, now: MonotonicTime) -> Bool {
-  match @presence {
-    :connected(_) => true
-    :cut_off(at) => now - at < grace_time
-    :quit => false
-  }
-}
 
 pub type Contest {
   game: Game,
@@ -275,14 +252,6 @@ pub fn Contest.play(
   }
 }
 
-spec fn sits_at(people: [Person], client: ClientId, seat: Seat) -> Bool {
-  any person in people { person.client() == client and person.seat == seat }
-}
-
-spec fn is_robots(people: [Person], seat: Seat) -> Bool {
-  every person in people { person.seat != seat }
-}
-
 fn Contest.orders(self, seat: Seat) -> Text {
   report.orders(@game.bids_of(seat), @game.plan_of(seat))
 }
@@ -380,18 +349,6 @@ spec fn has_closed(before: Contest, after: Contest) -> Bool {
   after.game.board.phase != before.game.board.phase
 }
 
-// A round that opens now waits for those who are connected, or were cut off less than two minutes
-// ago, and for nobody else.
-spec fn is_awaited(person: Person, now: MonotonicTime) -> Bool {
-  person.presence is :connected(_) or (person.presence is :cut_off(since) and now - since < 120s)
-}
-
-spec fn starts_afresh(before: [Person], after: [Person], now: MonotonicTime) -> Bool {
-  after.size == before.size and every at, was in before {
-    after[at] == Person { ..was, attention: if is_awaited(was, now) { :thinking } else { :away } }
-  }
-}
-
 fn time_left(left: Duration) -> Text { "This round closes in {left.seconds()} seconds." }
 
 // Whether `ring_alarm` has something to do.
@@ -484,7 +441,7 @@ fn Contest.close_round(edit self, edit mail: Mail, edit tx: Tx, now: MonotonicTi
 
   // Robots go last, so a person wins a tie with one.
   for seat in @game.board.seats() {
-    if not @people.any(person => person.seat == seat) { @play_robot(seat) }
+    if not @people.any(person => person.seat == seat) { robot.take_turn(edit @game, seat) }
   }
 
   if @game.board.phase is :bidding {
@@ -503,22 +460,6 @@ fn Contest.close_round(edit self, edit mail: Mail, edit tx: Tx, now: MonotonicTi
   mail.send_to_all(edit tx, @clients(), report.overview(@game.board))
   for edit person in @people {
     person.attention = if person.is_expected(now) { :thinking } else { :away }
-  }
-}
-
-fn Contest.play_robot(edit self, seat: Seat) {
-  {
-    if @game.board.phase is :bidding {
-      for bid in robot.bids(@game.board, seat) { @game.bid(seat, bid.plot, bid.dollars) }
-    } else {
-      raises = robot.raises(@game.board, seat)
-      for raise in raises { @game.raise(seat, raise.mile, raise.to - raise.from) }
-      if robot.billboard(@game.board, seat, raises) is some(sign) {
-        @game.order_billboard(seat, sign.mile, sign.height)
-      }
-    }
-  } catch refused {
-    panic("a robot's order was refused: {refused.reason}")
   }
 }
 

@@ -1,12 +1,31 @@
-// A computer rival. It sees only the Board, as a person does, and assumes that nobody else builds.
+// A computer rival. It decides from the Board alone, as a person does, and assumes that nobody else
+// builds.
 import ./auction { Bid }
 import ./board { Board, last_day, meal_price }
+import ./game { Game }
 import ./plan { Billboard, Raise }
 import ./road { BillboardHeight, Mile, Road, Seat, Statue, first_height, max_height, miles }
 import ./traffic { Heading, Traveler }
 
 const raise_step = 10
 const billboard_heights: List<BillboardHeight> = [10, 20, 30, 40, 50, 60]
+
+// Gives all of this seat's orders for the open round.
+pub fn take_turn(edit game: Game, seat: Seat) {
+  {
+    if game.board.phase is :bidding {
+      for bid in choose_bids(game.board, seat) { game.bid(seat, bid.plot, bid.dollars) }
+    } else {
+      raises = choose_raises(game.board, seat)
+      for raise in raises { game.raise(seat, raise.mile, raise.to - raise.from) }
+      if choose_billboard(game.board, seat, raises) is some(billboard) {
+        game.order_billboard(seat, billboard.mile, billboard.height)
+      }
+    }
+  } catch refused {
+    panic("a robot's order was refused: {refused.reason}")
+  }
+}
 
 // What a road would earn this owner from today to the end. Today's traffic is known, and on later
 // days someone gets hungry at each mile about as often as at any other.
@@ -27,7 +46,7 @@ fn earnings(board: Board, road: Road, seat: Seat) -> Int {
 }
 
 // Offers a share of what each plot would add, and keeps some cash back for building.
-pub fn bids(board: Board, seat: Seat) -> List<Bid> {
+fn choose_bids(board: Board, seat: Seat) -> List<Bid> {
   now = earnings(board, board.road, seat)
   board.plots.map(plot => {
     var road = copy board.road
@@ -41,7 +60,7 @@ pub fn bids(board: Board, seat: Seat) -> List<Bid> {
 }
 
 // Goes from west to east, and gives each statue the raise that pays best out of the cash left.
-pub fn raises(board: Board, seat: Seat) -> List<Raise> {
+fn choose_raises(board: Board, seat: Seat) -> List<Raise> {
   var road = copy board.road, cash = board.cash[seat], chosen = List<Raise>()
   for mile in 0..miles {
     raise = best_raise(board, road, seat, mile, cash) else continue
@@ -73,7 +92,7 @@ fn best_raise(board: Board, road: Road, seat: Seat, mile: Mile, cash: Int) -> Ra
 
 // Finds the mile for the tallest billboard that's affordable after `raised`, and then the height
 // that pays best there, if any does. Trying every height at every mile would hold up the server.
-pub fn billboard(board: Board, seat: Seat, raised: [Raise]) -> Billboard? {
+fn choose_billboard(board: Board, seat: Seat, raised: [Raise]) -> Billboard? {
   var road = copy board.road
   for raise in raised { road.raise(raise.mile, raise.to) }
   cash = board.cash[seat] - raised.sum(raise => raise.price())

@@ -10,15 +10,15 @@ test "a robot builds just enough to be seen over a hill, if it can pay and the t
   board.road = road_with([(10, 25)], [(12, 0, 10), (20, 1, 10)])
   board.day = last_day
   board.travelers = List.filled(11, Traveler { heading: :east, hungry_at: 0 })
-  expect raises(board, 1) == [Raise { mile: 20, from: 10, to: 50 }]
-  expect raises(board, 0) == []
+  expect choose_raises(board, 1) == [Raise { mile: 20, from: 10, to: 50 }]
+  expect choose_raises(board, 0) == []
 
   board.cash[1] = 39
-  expect raises(board, 1) == []
+  expect choose_raises(board, 1) == []
 
   board.cash[1] = 300
   board.travelers.truncate(10)
-  expect raises(board, 1) == []
+  expect choose_raises(board, 1) == []
 }
 
 test "a robot hides a rival with the shortest billboard that does it, if it can pay and it pays" {
@@ -28,35 +28,26 @@ test "a robot hides a rival with the shortest billboard that does it, if it can 
   board.day = last_day
   board.travelers = List.filled(6, Traveler { heading: :east, hungry_at: 0 })
   board.cash[1] = each(20, 300)
-  expect billboard(board, 1, []) == Billboard { mile: 1, height: 20 }
+  expect choose_billboard(board, 1, []) == Billboard { mile: 1, height: 20 }
 
   var poorer = copy board
   poorer.cash[1] = 20
-  expect billboard(poorer, 1, [Raise { mile: 60, from: 10, to: 11 }]) is none
+  expect choose_billboard(poorer, 1, [Raise { mile: 60, from: 10, to: 11 }]) is none
 
   board.travelers.truncate(5)
-  expect billboard(board, 1, []) is none
+  expect choose_billboard(board, 1, []) is none
 }
 
-fn give_building_orders(edit game: Game) {
-  for seat in game.board.seats() {
-    raised = raises(game.board, seat)
-    for raise in raised { game.raise(seat, raise.mile, raise.to - raise.from) }
-    if billboard(game.board, seat, raised) is some(sign) {
-      game.order_billboard(seat, sign.mile, sign.height)
-    }
-  }
+fn take_every_turn(edit game: Game) {
+  for seat in game.board.seats() { take_turn(edit game, seat) }
 }
 
 test "the game accepts every order that robots give, and they all open a diner" {
   var game = Game(List.filled(each(2..=4), Text("robot")), each(0..8))
   for _ in 0..last_day {
-    for seat in game.board.seats() {
-      for bid in bids(game.board, seat) { game.bid(seat, bid.plot, bid.dollars) }
-    }
-
+    take_every_turn(edit game)
     _ = game.close_bidding()
-    give_building_orders(edit game)
+    take_every_turn(edit game)
     expect game.close_building().meals.sum() <= 200
   }
 
@@ -74,13 +65,10 @@ test "on any hills, and however little cash is left, a robot's orders are accept
   game.bid(0, game.board.plots[0], 300 - Int(first_bid))
   _ = game.close_bidding()
   for day in 1..=last_day {
-    give_building_orders(edit game)
+    take_every_turn(edit game)
     _ = game.close_building()
     if day == last_day { break }
-    for seat in game.board.seats() {
-      for bid in bids(game.board, seat) { game.bid(seat, bid.plot, bid.dollars) }
-    }
-
+    take_every_turn(edit game)
     _ = game.close_bidding()
   }
 
