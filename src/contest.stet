@@ -5,6 +5,7 @@ import codec
 import shared_state { Tx }
 import ./command { Move }
 import ./game { Day, Game }
+import ./late_done
 import ./mail { ClientId, Mail }
 import ./person { Attention, Person, is_awaited, is_robots, sits_at, starts_afresh }
 import ./picture
@@ -20,16 +21,14 @@ import ./survey
 const turn_time = 2m
 const warning_time = 20s
 
-// A `done` that arrives this soon after the clock ran out was meant for the round that closed.
-pub const late_done_time = 3s
-
-type Countdown = stopped | running(ends: MonotonicTime, has_warned: Bool) | ran_out(MonotonicTime)
+type Countdown = stopped | running(ends: MonotonicTime, has_warned: Bool)
 
 pub type Contest {
   game: Game,
   people: List<Person>,
   countdown: Countdown = :stopped,
-  yesterday: Frozen<Day>? = none,  // Every command copies the contest, but needn't copy this.
+  ran_out_at: MonotonicTime? = none,  // when the clock last closed a round
+  yesterday: Frozen<Day>? = none,     // Every command copies the contest, but needn't copy this.
 }
   // The clock runs just when someone is done, and then the round has someone to wait for. That's
   // never someone who has quit.
@@ -52,6 +51,9 @@ pub type Contest {
       @countdown is :running(due, _) and due == deadline
     }
   }
+
+  // Nothing that a player does makes the game forget when its clock ran out.
+  claim every pub method except [ring_alarm] { @ran_out_at == old @ran_out_at }
 
   // Whatever is sold or ordered, the last day's record stays until another day ends.
   claim every pub method {
@@ -89,7 +91,7 @@ pub fn Contest.new(guests: [Guest], seed: Int) -> Contest {
   // The first round waits for everyone, with no clock.
   claim every person in result.people { person.attention is :thinking }
   claim result.countdown is :stopped and is_wait_fair(result)
-  claim result.yesterday is none
+  claim result.ran_out_at is none and result.yesterday is none
 
   // Nobody can guess a key, since each is a draw of its own from the system's random bytes.
   claim before Random.bytes(size) { size >= 16 }
@@ -289,8 +291,8 @@ fn Contest.finish_turn(
   now: MonotonicTime,
 ) fails Refusal {
   // A `done` is refused if the clock has just closed a round, and otherwise only if it's a repeat.
-  spec is_late =
-    ((old @countdown) is :ran_out(closed) and now - closed < 3s) or (old mail).is_time_up(client)
+  spec is_late = ((old @ran_out_at) is some(closed) and now - closed < 3s)
+    or (old mail).late_mark(client) is not :clear
   claim if is_late { fails }
   claim if fails {
     is_repeat = any each in old @people { each.client() == client and each.attention is :done }
@@ -322,8 +324,7 @@ fn Contest.finish_turn(
       and any each in @people { each.attention is :thinking }
   }
 
-  // The countdown covers someone who has rejoined since, and so wasn't sent `Time's up.`
-  if mail.is_time_up(client) or (@countdown is :ran_out(at) and now - at < late_done_time) {
+  if late_done.is_late(mail.late_mark(client), @ran_out_at, now) {
     fail because("that round has just closed, and this is a new one.")
   }
 
@@ -339,7 +340,7 @@ fn Contest.finish_turn(
     @people.filter(each => each.attention is :thinking).map(each => @game.board.names[each.seat])
   if awaited.is_empty() { return @close_round(edit mail, edit tx, now) }
   mail.send_to_all(edit tx, @clients(), "{name} is done. Waiting for {awaited.join(", ")}.")
-  if @countdown is not :running(_, _) {
+  if @countdown is :stopped {
     @countdown = :running(now + turn_time, false)
     mail.send_to_all(edit tx, @clients(), time_left(turn_time))
   }
@@ -368,9 +369,9 @@ pub fn Contest.ring_alarm(edit self, edit mail: Mail, edit tx: Tx, now: Monotoni
   claim if has_closed(old self, self) { starts_afresh(old @people, @people, now) }
 
   // If another round follows, a `done` is now late, from anyone who's here or who rejoins.
-  claim if has_closed(old self, self) { @countdown == :ran_out(now) }
+  claim if has_closed(old self, self) { @countdown is :stopped and @ran_out_at == now }
   claim if has_closed(old self, self) and not @is_over() {
-    every client in @clients() { mail.outbox_of(client)?.time_up == :queued }
+    every client in @clients() { mail.outbox_of(client)?.late_mark == :queued }
   }
 
   // Until then it only warns, which doesn't move the deadline.
@@ -398,8 +399,8 @@ pub fn Contest.ring_alarm(edit self, edit mail: Mail, edit tx: Tx, now: Monotoni
   } else {
     mail.send_to_all(edit tx, @clients(), "Time's up.")
     @close_round(edit mail, edit tx, now)
-    @countdown = :ran_out(now)
-    if not @is_over() { mail.begin_time_up(@clients()) }
+    @ran_out_at = now
+    if not @is_over() { mail.queue_late_marks(@clients()) }
   }
 }
 

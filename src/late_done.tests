@@ -1,4 +1,3 @@
-// The three seconds after `Time's up.`, in which a `done` is refused.
 import tasks
 import server/scenarios { close, main_host, wait }
 import ./main { with_server }
@@ -117,12 +116,16 @@ test "a done is late until its connection has caught up with every Time's up, ho
     bench.catch_up(ann)
 
     // The second time around, this is the end of the earlier one.
-    bench.state.mail.end_time_up(bob)
+    bench.wait_out_late_mark(bob)
     expect bench.run(bob, "done") fails late
     bench.collect(bob)
     expect bench.run(bob, "done") fails late
   }
 
-  bench.state.mail.end_time_up(bob)
+  // The three seconds don't end by themselves.
+  bench.state.mail.late_mark_to_edit(bob).note_written(Clock.monotonic())
+  _ = tasks.sleep(1m)
+  expect bench.run(bob, "done") fails late
+  bench.wait_out_late_mark(bob)
   bench.run(bob, "done")
 }

@@ -2,18 +2,15 @@
 // news stay in order, and a player who stops reading delays nobody else.
 import shared_state { Table, Tx, Visitor }
 import tasks
+import ./late_done { Mark }
 
 const max_outbox_size = 64 << 10
 const arrived = tasks.Notify.new()
 
 pub type ClientId = distinct Int
 
-// A `Time's up.` is `queued` until it's collected. It's then `recent` until the connection has run
-// every line that may have arrived in the three seconds after it was written.
-pub type TimeUp = queued | recent | past
-
 // If `is_last` is set, the connection ends once `text` is sent.
-pub data Outbox { text: Text = "", is_last: Bool = false, time_up: TimeUp = :past }
+pub data Outbox { text: Text = "", is_last: Bool = false, late_mark: Mark = :clear }
 
 pub type Mail { outboxes: Table<ClientId, Outbox> = Table(), opened: Int = 0 }
 
@@ -72,25 +69,26 @@ pub fn Mail.is_waiting_for(self, client: ClientId) -> Bool {
 
 pub fn Mail.collect(edit self, client: ClientId) -> Outbox {
   edit outbox = @outboxes.at_to_edit(client)
-  time_up = outbox.time_up
-  if time_up is :queued { outbox.time_up = :recent }
-  Outbox { text: replace(edit outbox.text, ""), is_last: outbox.is_last, time_up }
+  outbox.late_mark.note_collected()
+  Outbox {
+    text: replace(edit outbox.text, ""),
+    is_last: outbox.is_last,
+    late_mark: outbox.late_mark,
+  }
 }
 
 // Notes that these clients' outboxes hold a `Time's up.`
-pub fn Mail.begin_time_up(edit self, clients: [ClientId]) {
-  claim every client in clients { @outbox_of(client)?.time_up == :queued }
+pub fn Mail.queue_late_marks(edit self, clients: [ClientId]) {
+  claim every client in clients { @outbox_of(client)?.late_mark == :queued }
 
-  for client in clients { @outboxes.at_to_edit(client).time_up = :queued }
+  for client in clients { @outboxes.at_to_edit(client).late_mark = :queued }
 }
 
-// A newer one that's still queued has its own three seconds to come.
-pub fn Mail.end_time_up(edit self, client: ClientId) {
-  edit outbox = @outboxes.at_to_edit(client)
-  if outbox.time_up is :recent { outbox.time_up = :past }
-}
+pub fn Mail.late_mark(self, client: ClientId) -> Mark { @outboxes.at(client).late_mark }
 
-pub fn Mail.is_time_up(self, client: ClientId) -> Bool { @outboxes.at(client).time_up is not :past }
+pub fn Mail.late_mark_to_edit(edit self, client: ClientId) -> edit Mark {
+  @outboxes.at_to_edit(client).late_mark
+}
 
 test "a client that never reads is cut off, and its outbox stops growing" {
   var mail = Mail(), tx = Tx.for_test()

@@ -43,8 +43,15 @@ pub fn Bench.ask(edit self, line: Str) -> mail.Outbox {
 
 // What a connection does in the three seconds after it's sent `Time's up.`
 pub fn Bench.catch_up(edit self, client: ClientId) {
-  if @state.mail.is_time_up(client) { @collect(client) }
-  @state.mail.end_time_up(client)
+  if @state.mail.late_mark(client) is :queued { @collect(client) }
+  @wait_out_late_mark(client)
+}
+
+// The part of that which comes after the mail is collected.
+pub fn Bench.wait_out_late_mark(edit self, client: ClientId) {
+  edit mark = @state.mail.late_mark_to_edit(client)
+  mark.note_written(Clock.monotonic())
+  mark.note_caught_up()
 }
 
 pub fn Bench.ring_alarms(edit self) {

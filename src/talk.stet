@@ -4,7 +4,7 @@ import shared_state
 import tasks
 import server/listener
 import ./command
-import ./contest { late_done_time }
+import ./late_done { Mark }
 import ./mail { ClientId }
 import ./state { Shared }
 
@@ -30,19 +30,22 @@ fn disconnect(client: ClientId) {
 
 pub fn handle_connection(edit connection: listener.Connection) {
   visit = Visit { client: shared_state.change(Shared, (state, tx) => state.connect(edit tx)) }
-  var late_until = Clock.monotonic()
   loop {
     outbox = shared_state.change(Shared, (state, _) => state.mail.collect(visit.client))
     connection.send(outbox.text)
     if outbox.is_last { return }
 
-    if outbox.time_up is :queued {
+    var late_mark = outbox.late_mark
+    if late_mark is :collected {
       connection.flush()
-      late_until = Clock.monotonic() + late_done_time
+      late_mark = note_written(visit.client)
     }
 
     connection.mark_idle()
-    if outbox.time_up is not :past { wait_out_time_up(edit connection, visit.client, late_until) }
+    if late_mark is :written(until) and stays_quiet(edit connection, visit.client, until) {
+      note_caught_up(visit.client)
+    }
+
     line = connection.read_line_or(
       max_line_size,
       mail.bell(visit.client),
@@ -56,20 +59,38 @@ fn has_mail(client: ClientId) -> Bool {
   shared_state.read(Shared, state => state.mail.is_waiting_for(client))
 }
 
-// Returns once there's a line to read or mail to send, or the time for a late `done` is over. A
-// busy server can't tell when a line arrived, so that time lasts until no line is left waiting.
-fn wait_out_time_up(edit connection: listener.Connection, client: ClientId, ends: MonotonicTime) {
+// Starts the three seconds of a `Time's up.` that has just been written, and returns the new mark.
+fn note_written(client: ClientId) -> Mark {
+  shared_state.change(Shared, (state, _) => {
+    state.mail.late_mark_to_edit(client).note_written(Clock.monotonic())
+    state.mail.late_mark(client)
+  })
+}
+
+fn note_caught_up(client: ClientId) {
+  shared_state.change(Shared, (state, _) => state.mail.late_mark_to_edit(client).note_caught_up())
+}
+
+// Returns false as soon as there's a line to read or mail to send, and true once `until` has passed
+// and no input is left waiting.
+fn stays_quiet(
+  edit connection: listener.Connection,
+  client: ClientId,
+  until: MonotonicTime,
+) -> Bool {
   while not connection.buffered().has('\n') and connection.buffered_size() <= max_line_size {
-    left = ends - Clock.monotonic()
+    left = until - Clock.monotonic()
     if left > 0s {
       event = connection.wait_for_more_input_or(mail.bell(client), left, () => has_mail(client))
-      if event is :condition_met { return }
+      if event is :condition_met { return false }
     } else if Net.peek(connection.socket) is :quiet {
-      return shared_state.change(Shared, (state, _) => state.mail.end_time_up(client))
+      return true
     } else {
       connection.fill_buffer()
     }
   }
+
+  false
 }
 
 fn run_line(client: ClientId, line: [u8]) {
