@@ -4,6 +4,7 @@ part secrecy
 import codec
 import shared_state { Tx }
 import ./command { Move }
+import ./countdown { Countdown, turn_time, warning_time }
 import ./game { Day, Game }
 import ./late_done
 import ./mail { ClientId, Mail }
@@ -16,12 +17,6 @@ import ./robot
 import ./room { Guest }
 import ./seat_key { SeatKey }
 import ./survey
-
-// A round has no clock until someone is done. Then the others have this long.
-const turn_time = 2m
-const warning_time = 20s
-
-type Countdown = stopped | running(ends: MonotonicTime, has_warned: Bool)
 
 pub type Contest {
   game: Game,
@@ -342,7 +337,7 @@ fn Contest.finish_turn(
   mail.send_to_all(edit tx, @clients(), "{name} is done. Waiting for {awaited.join(", ")}.")
   if @countdown is :stopped {
     @countdown = :running(now + turn_time, false)
-    mail.send_to_all(edit tx, @clients(), time_left(turn_time))
+    mail.send_to_all(edit tx, @clients(), countdown.closes_in(turn_time))
   }
 }
 
@@ -350,14 +345,11 @@ spec fn has_closed(before: Contest, after: Contest) -> Bool {
   after.game.board.phase != before.game.board.phase
 }
 
-fn time_left(left: Duration) -> Text { "This round closes in {left.seconds()} seconds." }
-
 // Whether `ring_alarm` has something to do.
 pub fn Contest.is_alarm_due(self, now: MonotonicTime) -> Bool {
   claim if @countdown is :running(deadline, _) { result or now < deadline } else { not result }
 
-  :running(ends, has_warned) = @countdown else return false
-  now >= if has_warned { ends } else { ends - warning_time }
+  @countdown.is_alarm_due(now)
 }
 
 // Warns that time is short, or closes the round with the orders that are in.
@@ -387,7 +379,7 @@ pub fn Contest.ring_alarm(edit self, edit mail: Mail, edit tx: Tx, now: Monotoni
 
   // The warning gives the time that's really left, rounded up to a whole second, or else 0.
   claim if old @countdown is :running(deadline, false) and now >= deadline - warning_time {
-    any time_left(told) returned text {
+    any countdown.closes_in(told) returned text {
       Mail.send_to_all(_, _, @clients(), text) called and is_rounded_up(told, deadline - now)
     }
   }
@@ -395,7 +387,7 @@ pub fn Contest.ring_alarm(edit self, edit mail: Mail, edit tx: Tx, now: Monotoni
   if not @is_alarm_due(now) { return }
   if @countdown is :running(ends, false) {
     @countdown = :running(ends, true)
-    mail.send_to_all(edit tx, @clients(), time_left(max(ends - now, 0s).round_up(1s)))
+    mail.send_to_all(edit tx, @clients(), countdown.warning(ends, now))
   } else {
     mail.send_to_all(edit tx, @clients(), "Time's up.")
     @close_round(edit mail, edit tx, now)
@@ -574,7 +566,7 @@ pub fn Contest.rejoin(
   }
 
   mail.send(edit tx, client, @briefing(seat))
-  if @countdown is :running(ends, _) { mail.send(edit tx, client, time_left(max(ends - now, 0s))) }
+  if @countdown is :running(ends, _) { mail.send(edit tx, client, countdown.reminder(ends, now)) }
 
   previous
 }

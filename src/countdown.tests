@@ -1,7 +1,15 @@
-// A round's clock: its two minutes and its warning.
 import server/scenarios { close, main_host, wait }
 import ./main { with_server }
 import ./scenes { receive, send, start_duel }
+
+test "a warning rounds the time left up, a reminder rounds it down, and neither goes below 0" {
+  now = Clock.monotonic()
+  expect warning(now + 19.5s, now) == "This round closes in 20 seconds."
+  expect reminder(now + 19.5s, now) == "This round closes in 19 seconds."
+  for text in [warning(now, now + 5s), reminder(now, now + 5s)] {
+    expect text == "This round closes in 0 seconds."
+  }
+}
 
 test "a quiet rival gets two minutes from when I'm done, and their orders still count"
     with scenarios {
