@@ -1,4 +1,4 @@
-// Being cut off, quitting, and who a round waits for afterward.
+// Being cut off, quitting, and who a round waits for afterward. Keys are in rejoining.tests.
 import tasks
 import server/scenarios { close, wait, write_bytes }
 import ./mail { ClientId }
