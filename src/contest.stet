@@ -53,7 +53,7 @@ pub type Contest {
 
   // Whatever is sold or ordered, the last day's record stays until another day ends.
   claim every pub method {
-    if has_day_ended(old self, self) {
+    if (old @game).board.phase is :building and has_closed(old self, self) {
       @yesterday is some(kept) and kept.number == (old @game).board.day
     } else {
       identical(@yesterday, old @yesterday)
@@ -62,10 +62,6 @@ pub type Contest {
 
 spec fn has_closed(before: Contest, after: Contest) -> Bool {
   after.game.board.phase != before.game.board.phase
-}
-
-spec fn has_day_ended(before: Contest, after: Contest) -> Bool {
-  before.game.board.phase is :building and has_closed(before, after)
 }
 
 spec fn is_wait_fair(contest: Contest) -> Bool {
