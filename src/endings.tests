@@ -1,4 +1,5 @@
 // How a game ends, and what its keys get afterward.
+import shared_state { Tx }
 import tasks
 import server/scenarios { close, wait }
 import ./mail { Outbox }
@@ -142,6 +143,17 @@ test "however players leave and the game ends, each key gets what its seat would
   for at, client in party.clients {
     expect bench.collect(client) == Outbox { is_last: were_hung_up[at] }
   }
+}
+
+test "someone who's almost too far behind still gets the last report, if that much fits" {
+  var bench = Bench(), tx = Tx.for_test()
+  party = order_last_billboards(edit bench, [0; 3])
+  bench.state.mail.send(edit tx, party.clients[2], "x".repeat(63 << 10))
+  bench.finish_rounds(party, 1)
+  ending = ending_in(bench.ask("rejoin {party.keys[2].expose()}").text)
+  last_report = ending.cut_text("\n=== GAME OVER").0
+  expect bench.collect(party.clients[2]).text
+    .ends_with("{last_report}You've fallen too far behind. Goodbye.\n")
 }
 
 // Two visitors play this many rounds of a game, and hang up. Returns a line that rejoins it.
