@@ -18,6 +18,7 @@ import ./robot
 import ./room { Guest }
 import ./seat_key { SeatKey }
 import ./survey
+import ./wording
 
 pub type Contest {
   game: Game,
@@ -141,5 +142,5 @@ pub fn Contest.announce_start(self, edit mail: Mail, edit tx: Tx) {
     mail.send(edit tx, client, "If you get cut off, come back with: rejoin {person.key.expose()}")
   }
 
-  mail.send_to_all(edit tx, @clients(), report.overview(@game.board))
+  mail.send_to_all(edit tx, @clients(), wording.overview(@game.board))
 }

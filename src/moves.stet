@@ -108,11 +108,11 @@ pub fn Contest.play(
 }
 
 fn Contest.orders(self, seat: Seat) -> Text {
-  report.orders(@game.bids_of(seat), @game.plan_of(seat))
+  wording.orders(@game.bids_of(seat), @game.plan_of(seat))
 }
 
 fn Contest.briefing(self, seat: Seat) -> Text {
-  "{report.overview(@game.board)}\nYou build the {picture.mascot(seat).name}. {@orders(seat)}"
+  "{wording.overview(@game.board)}\nYou build the {picture.mascot(seat).name}. {@orders(seat)}"
 }
 
 fn Contest.last_report(self, reader: Seat, name: Text?) -> Text fails Refusal {

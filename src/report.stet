@@ -1,126 +1,12 @@
-// The game in words. None of these texts ends with a line ending.
-import ./auction { Bid }
-import ./board { Board, last_day, meal_price }
+// The report that ends a day. None of these texts ends with a line ending.
+import ./board { Board, meal_price }
 import ./game { Day }
 import ./picture { mascot }
-import ./plan { Billboard, Plan }
 import ./road { Mile, Road, Seat, miles }
 import ./traffic { Heading, Traveler }
-
-const line_width = 80
+import ./wording
 
 pub const play_again: Text = "Type join NAME to play again."
-
-pub fn overview(board: Board) -> Text {
-  var lines: List<Text> = ["", "=== {title(board)} ==="]
-  lines.push(picture.panorama(board.road, board.plots.filter(plot => board.is_for_sale(plot))))
-  if board.road.spots.any(spot => spot.roadside is :statue(_)) {
-    lines.push("Whose diner you end up at, if you get hungry here:")
-    lines.push(picture.territory(board.road))
-  }
-
-  if board.phase is not :over {
-    lines.push("How many travelers get hungry here today:")
-    lines.push(picture.hunger(board.travelers))
-  }
-
-  signs = billboards(board.road)
-  if not signs.is_empty() { lines.push(listing("Billboards", signs)) }
-  for seat in board.seats() { lines.push(holdings(board, seat)) }
-  lines.push(next_step(board))
-  lines.join("\n")
-}
-
-fn title(board: Board) -> Text {
-  match board.phase {
-    :bidding => "DAY {board.day} OF {last_day}: AUCTION"
-    :building => "DAY {board.day} OF {last_day}: BUILDING"
-    :over => "GAME OVER"
-  }
-}
-
-fn holdings(board: Board, seat: Seat) -> Text {
-  owner = "{mascot(seat).art} {board.names[seat]} has ${board.cash[seat]}"
-  statues = statues_of(board.road, seat)
-  if statues.is_empty() { "{owner}." } else { listing(owner, statues) }
-}
-
-// Lists each `(mile, height)`, and breaks a long line after the last comma that fits.
-fn listing(heading: Str, standing: [(Mile, Int)]) -> Text {
-  var lines = List<Text>(), line = "{heading}:"
-  for at, (mile, height) in standing {
-    item = "{height} ft at mile {mile}{if at == standing.size - 1 { "." } else { "," }}"
-    if line.size + 1 + item.size <= line_width {
-      line.add(" {item}")
-    } else {
-      lines.push(replace(edit line, "    {item}"))
-    }
-  }
-
-  lines.push(line)
-  lines.join("\n")
-}
-
-fn billboards(road: Road) -> List<(Mile, Int)> {
-  var found = List<(Mile, Int)>()
-  for mile in 0..miles {
-    if road.billboard_at(mile) is some(height) { found.push((mile, height)) }
-  }
-
-  found
-}
-
-fn statues_of(road: Road, seat: Seat) -> List<(Mile, Int)> {
-  var found = List<(Mile, Int)>()
-  for mile in 0..miles {
-    if road.statue_at(mile) is some(statue) and statue.owner == seat {
-      found.push((mile, statue.height))
-    }
-  }
-
-  found
-}
-
-fn next_step(board: Board) -> Text {
-  match board.phase {
-    :bidding => {
-      plots = board.plots.sorted().map(plot => "mile {plot}").join(", ")
-      advice = if board.plots.size > 1 { " Bid on several: you'll win one at most." } else { "" }
-      "For sale ($): {plots}.{advice}\nType: survey MILE, bid MILE DOLLARS, done"
-    }
-    :building => "Type: survey MILE FEET, raise MILE FEET, scout FEET, billboard MILE FEET, done"
-    :over => {
-      winners = board.leaders().map(seat => board.names[seat])
-      "{winners.join(" and ")} {if winners.size == 1 { "wins" } else { "share the win" }}!"
-    }
-  }
-}
-
-// For the owner's eyes only.
-pub fn orders(bids: [Bid], plan: Plan) -> Text {
-  var parts = bids.map(bid => "${bid.dollars} for mile {bid.plot}")
-  for raise in plan.raises {
-    parts.push("mile {raise.mile} up to {raise.to} ft for ${raise.price()}")
-  }
-
-  if plan.billboard is some(sign) { parts.push("{describe(sign)} for ${sign.price()}") }
-
-  "Your secret orders: {if parts.is_empty() { "none" } else { parts.join(", ") }}."
-}
-
-fn describe(sign: Billboard) -> Text { "a {sign.height} ft billboard at mile {sign.mile}" }
-
-pub fn sales(board: Board, sold: [Bid]) -> Text {
-  var lines: List<Text> = ["", "=== SOLD ==="]
-  for plot in board.plots.sorted() {
-    lines.push(match sold.first_where(sale => sale.plot == plot) {
-      some(sale) => "Mile {plot} goes to {board.names[sale.seat]} for ${sale.dollars}."
-      none => "Mile {plot} goes unsold."
-    })
-  }
-
-  lines.join("\n")
-}
 
 // The day from `owner`'s side, as `reader` may be told it.
 pub fn evening(day: Day, reader: Seat, owner: Seat) -> Text {
@@ -133,7 +19,7 @@ pub fn evening(day: Day, reader: Seat, owner: Seat) -> Text {
 
 // All that `reader` is sent as the game's last day ends.
 pub fn ending(day: Day, board: Board, reader: Seat) -> Text {
-  "{evening(day, reader, owner: reader)}\n{overview(board)}\n{play_again}"
+  "{evening(day, reader, owner: reader)}\n{wording.overview(board)}\n{play_again}"
 }
 
 // Whoever's side it's from, a report tells nothing of a rival's billboard that wasn't built.
@@ -165,7 +51,7 @@ fn recount(day: Day, owner: Seat, whose: Str, lost_mile: Mile?) -> Text {
 
   for seat, name in day.names {
     sign = day.plans[seat].billboard else continue
-    lines.push("{name} put up {describe(sign)}.")
+    lines.push("{name} put up {wording.describe(sign)}.")
   }
 
   if lost_mile is some(mile) {
@@ -180,7 +66,7 @@ fn recount(day: Day, owner: Seat, whose: Str, lost_mile: Mile?) -> Text {
   lines.push(
     "{(day.travelers.size - day.meals.sum()).with_noun("traveler", "travelers")} left hungry."
   )
-  for (mile, _) in statues_of(day.road, owner) {
+  for (mile, _) in day.road.statues_of(owner) {
     sold = day.travelers.count(traveler => traffic.choose(day.road, traveler)?.diner == mile)
     lines.push("{whose} {mascot(owner).name} at mile {mile} sold {meals(sold)}. It captured")
     for heading in Heading.all {

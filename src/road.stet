@@ -43,6 +43,26 @@ pub fn Road.billboard_at(self, mile: Mile) -> BillboardHeight? {
   if @spots[mile].roadside is :billboard(height) { height } else { none }
 }
 
+// The `(mile, height)` of each billboard, from west to east.
+pub fn Road.billboards(self) -> List<(Mile, Int)> { list_heights(mile => @billboard_at(mile)) }
+
+// The same for this owner's statues.
+pub fn Road.statues_of(self, seat: Seat) -> List<(Mile, Int)> {
+  list_heights(mile => {
+    statue = try @statue_at(mile)
+    if statue.owner == seat { statue.height } else { none }
+  })
+}
+
+fn list_heights(height_at: fn(Mile) -> Int?) -> List<(Mile, Int)> {
+  var found = List<(Mile, Int)>()
+  for mile in 0..miles {
+    if height_at(mile) is some(height) { found.push((mile, height)) }
+  }
+
+  found
+}
+
 // The highest point of a spot, measured from sea level.
 pub fn Spot.skyline(self) -> Int {
   @ground + match @roadside {

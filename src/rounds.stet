@@ -158,7 +158,7 @@ fn Contest.close_round(edit self, edit mail: Mail, edit tx: Tx, now: MonotonicTi
 
   if @game.board.phase is :bidding {
     sold = @game.close_bidding()
-    mail.send_to_all(edit tx, @clients(), report.sales(@game.board, sold))
+    mail.send_to_all(edit tx, @clients(), wording.sales(@game.board, sold))
   } else {
     day = @game.close_building()
     for person in @people {
@@ -169,7 +169,7 @@ fn Contest.close_round(edit self, edit mail: Mail, edit tx: Tx, now: MonotonicTi
     @yesterday = Frozen.of(day)
   }
 
-  mail.send_to_all(edit tx, @clients(), report.overview(@game.board))
+  mail.send_to_all(edit tx, @clients(), wording.overview(@game.board))
   for edit person in @people {
     person.attention = if person.is_expected(now) { :thinking } else { :away }
   }
