@@ -16,14 +16,14 @@ test "a secret billboard goes up with the raises, and hides a statue until it's 
     expect receive("ann") == ""
     expect send("ann", "survey 20 30\n").contains("ann would sell 96 meals")
 
-    (evening, _) = finish_round()
-    expect evening.contains("""
+    (day_end, _) = finish_round()
+    expect day_end.contains("""
       ann raised the lobster at mile 20 from 10 to 40 ft.
       bob put up a 30 ft billboard at mile 33.
       ann sold 80 meals for $320, and spent $30 on building.
       bob sold 80 meals for $320, and spent $30 on building.
       """)
-    expect evening.contains("""
+    expect day_end.contains("""
       Billboards: 30 ft at mile 22, 30 ft at mile 33, 30 ft at mile 36,
           30 ft at mile 47.
       >L< ann has $470: 40 ft at mile 20.
@@ -47,12 +47,12 @@ test "of two billboards for a mile one goes up, and only the loser hears of the 
     expect send("bob", "billboard 33 40\n").ends_with("at mile 33 for $40.\n")
     expect send("ann", "billboard 33 {anns_feet}\n").ends_with("at mile 33 for ${anns_feet}.\n")
     (anns, bobs) = finish_round()
-    for (name, evening) in [("ann", anns), ("bob", bobs)] {
-      expect evening.count(" put up ") == 1
-      expect evening.contains("\n{winner} put up a 40 ft billboard at mile 33.\n")
+    for (name, day_end) in [("ann", anns), ("bob", bobs)] {
+      expect day_end.count(" put up ") == 1
+      expect day_end.contains("\n{winner} put up a 40 ft billboard at mile 33.\n")
       bill = "spent ${if name == winner { 40 } else { 0 }} on building."
-      expect evening.lines().any(line => line.starts_with("{name} sold") and line.ends_with(bill))
-      expect evening.contains(
+      expect day_end.lines().any(line => line.starts_with("{name} sold") and line.ends_with(bill))
+      expect day_end.contains(
         "\nYour billboard at mile 33 wasn't built, since a rival's took the spot.\n"
       ) == (name != winner)
     }

@@ -4,6 +4,7 @@ part moves, rounds, leaving, secrecy
 
 import codec
 import shared_state { Tx }
+import ./board { Board }
 import ./command { Move }
 import ./countdown { Countdown, turn_time, warning_time }
 import ./game { Day, Game }

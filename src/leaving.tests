@@ -55,12 +55,12 @@ test "someone who's cut off has time to come back and build" with scenarios {
   with_server(() => {
     key = cut_bob_off_after_his_bid()
     wait(30s)
-    evening = send("bob", key + "raise 20 30\ndone\n")
-    expect evening.lines().any(line => {
+    day_end = send("bob", key + "raise 20 30\ndone\n")
+    expect day_end.lines().any(line => {
       line.starts_with("bob sold") and line.ends_with("spent $30 on building.")
     })
 
-    expect evening.contains("DAY 2 OF 5: AUCTION")
+    expect day_end.contains("DAY 2 OF 5: AUCTION")
   })
 }
 
@@ -171,10 +171,10 @@ test "a billboard order outlasts a cut-off and a quit" with scenarios {
     close("bob")
     expect send("bob", key).ends_with("Your secret orders: a 30 ft billboard at mile 33 for $30.\n")
     _ = send("bob", "quit\n")
-    evening = send("ann", "done\n")
-    expect evening.contains("bob put up a 30 ft billboard at mile 33.")
-    expect evening.contains("spent $0 on building.\nbob sold")
-    expect evening.contains("spent $30 on building.")
+    day_end = send("ann", "done\n")
+    expect day_end.contains("bob put up a 30 ft billboard at mile 33.")
+    expect day_end.contains("spent $0 on building.\nbob sold")
+    expect day_end.contains("spent $30 on building.")
   })
 }
 

@@ -103,9 +103,9 @@ test "two people bid, build, see what they captured, and play to the end" with s
     _ = send("ann", "raise 20 50\ndone\n")
     expect send("bob", "raise 20 5\n").ends_with("Sorry, you have no statue at mile 20.\n")
     expect send("bob", "done\n").contains("Your pumpkin at mile 45 sold")
-    evening = receive("ann")
-    expect evening.contains("ann raised the lobster at mile 20 from 10 to 60 ft.")
-    expect evening.contains("It captured\n  eastbound: miles 0-19\n")
+    day_end = receive("ann")
+    expect day_end.contains("ann raised the lobster at mile 20 from 10 to 60 ft.")
+    expect day_end.contains("It captured\n  eastbound: miles 0-19\n")
 
     _ = send("ann", "done\n")
     for _ in 0..7 { _ = send("bob", "done\n") + send("ann", "done\n") }

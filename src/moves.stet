@@ -39,7 +39,7 @@ pub fn Contest.play(
     Game.bid failed _
       or Game.raise failed _
       or Game.order_billboard failed _
-      or survey.report failed _
+      or survey.forecast failed _
       or survey.scout failed _
       or Contest.last_report failed _
       or Contest.finish_turn failed _
@@ -51,7 +51,7 @@ pub fn Contest.play(
   claim if succeeds and move is :billboard(_, _) { Game.order_billboard returned _ }
 
   // A survey or a scout counts the asker's own plan.
-  claim before survey.report(_, asker, planned, _, _) {
+  claim before survey.forecast(_, asker, planned, _, _) {
     sits_at(old @people, client, asker) and planned == (old @game).plan_of(asker)
   }
 
@@ -86,7 +86,11 @@ pub fn Contest.play(
     :look => mail.send(edit tx, client, @briefing(seat))
     :report(name) => mail.send(edit tx, client, @last_report(seat, name))
     :survey(mile, feet) => {
-      mail.send(edit tx, client, survey.report(@game.board, seat, @game.plan_of(seat), mile, feet))
+      mail.send(
+        edit tx,
+        client,
+        survey.forecast(@game.board, seat, @game.plan_of(seat), mile, feet),
+      )
     }
     :scout(feet) => {
       mail.send(edit tx, client, survey.scout(@game.board, seat, @game.plan_of(seat), feet))
@@ -121,17 +125,17 @@ fn Contest.last_report(self, reader: Seat, name: Text?) -> Text fails Refusal {
 
   // It's the text that `close_round` sends to this seat, if the reader is there.
   claim if succeeds and name is none {
-    @yesterday is some(ended) and result == report.evening(ended.value, reader, reader)
+    @yesterday is some(ended) and result == report.for_day(ended.value, reader, reader)
   }
 
   // With a name it's from that owner's side, but still only what this reader may be told.
   claim if succeeds and name is some(asked) and @yesterday is some(ended) {
     any seat, each in @game.board.names {
-      each == asked and seat < max_owners and result == report.evening(ended.value, reader, seat)
+      each == asked and seat < max_owners and result == report.for_day(ended.value, reader, seat)
     }
   }
 
   owner = if name is some(given) { @game.board.seat_of(given) } else { reader }
   day = @yesterday else fail because("no day has ended yet.")
-  report.evening(day.value, reader, owner)
+  report.for_day(day.value, reader, owner)
 }

@@ -8,39 +8,10 @@ import ./wording
 
 pub const play_again: Text = "Type join NAME to play again."
 
-// The day from `owner`'s side, as `reader` may be told it.
-pub fn evening(day: Day, reader: Seat, owner: Seat) -> Text {
-  if reader == owner {
-    recount(day, owner, whose: "Your", lost_mile: day.lost_miles[owner])
-  } else {
-    recount(day, owner, whose: "{day.names[owner]}'s", lost_mile: none)
-  }
-}
-
-// All that `reader` is sent as the game's last day ends.
-pub fn ending(day: Day, board: Board, reader: Seat) -> Text {
-  "{evening(day, reader, owner: reader)}\n{wording.overview(board)}\n{play_again}"
-}
-
-// Whoever's side it's from, a report tells nothing of a rival's billboard that wasn't built.
-pub proof fn beaten_billboards_stay_secret(a: Day, b: Day, reader: Seat, owner: Seat) {
-  require identical(a, Day { ..b, lost_miles: a.lost_miles })
-  require a.lost_miles[reader] == b.lost_miles[reader]
-
-  claim evening(a, reader, owner) == evening(b, reader, owner)
-}
-
-// Nor does an ending.
-pub proof fn endings_keep_secrets(a: Day, b: Day, board: Board, reader: Seat) {
-  require identical(a, Day { ..b, lost_miles: a.lost_miles })
-  require a.lost_miles[reader] == b.lost_miles[reader]
-
-  claim ending(a, board, reader) == ending(b, board, reader)
-}
-
-// The day's results, the stretches of road that `owner` captured, and the billboards that come
-// down for the next auction.
-fn recount(day: Day, owner: Seat, whose: Str, lost_mile: Mile?) -> Text {
+// The day from `owner`'s side, as `reader` may be told it: its results, the stretches of road that
+// `owner` captured, and the billboards that come down for the next auction. secrecy.stet proves
+// that it tells of no rival's beaten billboard.
+pub fn for_day(day: Day, reader: Seat, owner: Seat) -> Text {
   var lines: List<Text> = ["", "=== END OF DAY {day.number} ==="]
   for seat, name in day.names {
     for raise in day.plans[seat].raises {
@@ -54,7 +25,7 @@ fn recount(day: Day, owner: Seat, whose: Str, lost_mile: Mile?) -> Text {
     lines.push("{name} put up {wording.describe(sign)}.")
   }
 
-  if lost_mile is some(mile) {
+  if reader == owner and day.lost_miles[reader] is some(mile) {
     lines.push("Your billboard at mile {mile} wasn't built, since a rival's took the spot.")
   }
 
@@ -66,6 +37,8 @@ fn recount(day: Day, owner: Seat, whose: Str, lost_mile: Mile?) -> Text {
   lines.push(
     "{(day.travelers.size - day.meals.sum()).with_noun("traveler", "travelers")} left hungry."
   )
+
+  whose = if reader == owner { "Your" } else { "{day.names[owner]}'s" }
   for (mile, _) in day.road.statues_of(owner) {
     sold = day.travelers.count(traveler => traffic.choose(day.road, traveler)?.diner == mile)
     lines.push("{whose} {mascot(owner).name} at mile {mile} sold {meals(sold)}. It captured")
@@ -79,6 +52,11 @@ fn recount(day: Day, owner: Seat, whose: Str, lost_mile: Mile?) -> Text {
   }
 
   lines.join("\n")
+}
+
+// All that `reader` is sent as the game's last day ends.
+pub fn ending(day: Day, board: Board, reader: Seat) -> Text {
+  "{for_day(day, reader, owner: reader)}\n{wording.overview(board)}\n{play_again}"
 }
 
 fn meals(count: Int) -> Text { count.with_noun("meal", "meals") }

@@ -8,7 +8,7 @@ import ./scenes {
   start_four,
 }
 
-test "the evening report names the stretches that its reader captured" {
+test "a day's report names the stretches that its reader captured" {
   day = Day {
     number: 2,
     names: ["ann", "bob"],
@@ -21,7 +21,7 @@ test "the evening report names the stretches that its reader captured" {
     meals: [0, 1, 0, 0],
   }
 
-  expect evening(day, 1, 1) == """
+  expect for_day(day, 1, 1) == """
 
     === END OF DAY 2 ===
     bob raised the pumpkin at mile 20 from 10 to 46 ft.
@@ -55,7 +55,7 @@ test "new billboards are reported after all the raises, in the order of joining"
     meals: [0; 4],
   }
 
-  expect evening(day, 1, 1).contains("""
+  expect for_day(day, 1, 1).contains("""
     bob raised the pumpkin at mile 20 from 10 to 11 ft.
     ann put up a 10 ft billboard at mile 60.
     bob put up a 60 ft billboard at mile 3.
@@ -64,7 +64,7 @@ test "new billboards are reported after all the raises, in the order of joining"
     """)
 }
 
-test "the evening report ends with the billboards that come down, from west to east" {
+test "a day's report ends with the billboards that come down, from west to east" {
   day = Day {
     number: 1,
     names: ["ann", "bob"],
@@ -75,7 +75,7 @@ test "the evening report ends with the billboards that come down, from west to e
     cleared: [50, 9],
   }
 
-  expect evening(day, each(0, 1), each(0, 1)).ends_with("""
+  expect for_day(day, each(0, 1), each(0, 1)).ends_with("""
     0 travelers left hungry.
     The billboard at mile 9 comes down, since its plot is for sale.
     The billboard at mile 50 comes down, since its plot is for sale.
@@ -251,7 +251,7 @@ test "when four ask for a report as the day ends, each gets a refusal or the one
   })
 }
 
-test "a report that races with the day's last done is refused before the evening, or repeats it"
+test "a report that races with the day's last done is refused before the day ends, or repeats it"
     with scenarios {
   with_server(() => {
     start_duel("p0", "p1")

@@ -144,7 +144,7 @@ fn Contest.close_round(edit self, edit mail: Mail, edit tx: Tx, now: MonotonicTi
   claim if (old @game).board.phase is :building and @yesterday is some(kept) {
     every each in old @people {
       if each.client() is some(reader) {
-        Mail.send(_, _, reader, report.evening(kept.value, each.seat, each.seat)) called
+        Mail.send(_, _, reader, report.for_day(kept.value, each.seat, each.seat)) called
       }
     }
   }
@@ -163,7 +163,7 @@ fn Contest.close_round(edit self, edit mail: Mail, edit tx: Tx, now: MonotonicTi
     day = @game.close_building()
     for person in @people {
       client = person.client() else continue
-      mail.send(edit tx, client, report.evening(day, person.seat, owner: person.seat))
+      mail.send(edit tx, client, report.for_day(day, person.seat, owner: person.seat))
     }
 
     @yesterday = Frozen.of(day)

@@ -1,5 +1,6 @@
 // Proves that nobody learns a rival's orders while a round is open. Each proof runs one event
-// twice, with different secrets, and compares what one reader is sent. Nothing calls this code.
+// twice, with different secrets, and compares what one reader is sent. The two at the end are about
+// a beaten billboard, which stays secret after its round. Nothing calls this code.
 part of contest
 
 // All that can happen to a contest once it has started. Add a case and a proof for each new method
@@ -152,4 +153,20 @@ spec fn look_alike(a: Outcome, b: Outcome, reader: ClientId, event: Event) -> Bo
     and identical(a.contest, Contest { ..b.contest, game: a.contest.game })
 
   is_told_the_same and keeps_the_same
+}
+
+// Whoever's side it's from, a report tells nothing of a rival's billboard that wasn't built.
+pub proof fn beaten_billboards_stay_secret(a: Day, b: Day, reader: Seat, owner: Seat) {
+  require identical(a, Day { ..b, lost_miles: a.lost_miles })
+  require a.lost_miles[reader] == b.lost_miles[reader]
+
+  claim report.for_day(a, reader, owner) == report.for_day(b, reader, owner)
+}
+
+// Nor does an ending.
+pub proof fn endings_keep_secrets(a: Day, b: Day, board: Board, reader: Seat) {
+  require identical(a, Day { ..b, lost_miles: a.lost_miles })
+  require a.lost_miles[reader] == b.lost_miles[reader]
+
+  claim report.ending(a, board, reader) == report.ending(b, board, reader)
 }

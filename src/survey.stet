@@ -12,7 +12,8 @@ const max_scouted = 5
 
 // Shows the statue at `mile` with `feet` more, or with none, as tall as `plan` makes it. On a plot
 // that's for sale, it's a new one of `seat`'s.
-pub fn report(board: Board, seat: Seat, plan: Plan, mile: Mile, feet: Size?) -> Text fails Refusal {
+pub fn forecast(board: Board, seat: Seat, plan: Plan, mile: Mile, feet: Size?) -> Text
+    fails Refusal {
   var site = copy board.road
   if board.is_for_sale(mile) {
     site.spots[mile].roadside = :statue(Statue { owner: seat, height: first_height })
