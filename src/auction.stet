@@ -4,6 +4,12 @@ import ./road { Mile, Seat }
 
 pub data Bid { seat: Seat, plot: Mile, dollars: Size }
 
+// There's a first plot for everyone, and still a choice for the last.
+pub fn plots_on_first_day(owners: Int) -> Int { owners + 1 }
+
+// After that, there's only one for every two owners, rounded down.
+pub fn plots_on_later_day(owners: Int) -> Int { owners / 2 }
+
 fn Bid.rules_out(self, other: Bid) -> Bool { @seat == other.seat or @plot == other.plot }
 
 // Takes the bids from the highest down, and skips any whose plot is sold or whose bidder has won.

@@ -1,5 +1,5 @@
-// The part of a game that everyone may see. Whatever is drawn or printed, and whatever a robot
-// decides, comes from a Board, which has no secrets in it.
+// The part of a game that everyone may see. A Board has no secrets in it, so the overview is drawn
+// from one, and a robot decides from one. Orders and the days' records are kept elsewhere.
 import ./refusal { Refusal, because }
 import ./road { Mile, Road, Seat, Statue, max_owners }
 import ./traffic { Traveler }
@@ -28,7 +28,7 @@ pub fn Board.seat_of(self, name: Str) -> Seat fails Refusal {
 }
 
 pub fn Board.is_for_sale(self, mile: Mile) -> Bool {
-  @phase is :bidding and @plots.has(mile) and @road.spots[mile].roadside is :nothing
+  @phase is :bidding and @plots.has(mile) and @road.is_free(mile)
 }
 
 // The richest owners, who share the win if the game is over.

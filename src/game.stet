@@ -30,7 +30,7 @@ pub fn Game.new(take names: List<Text>, seed: Int) -> Game {
 
   var rng = random.new(seed)
   scenery.Landscape { road: highway, plots } = scenery.landscape(edit rng)
-  count = names.size + 1  // There's a first plot for everyone, and still a choice for the last.
+  count = auction.plots_on_first_day(names.size)
   opening = Board {
     names,
     cash: [starting_cash; max_owners],
@@ -204,7 +204,9 @@ pub fn Game.order_billboard(edit self, seat: Seat, mile: Mile, feet: Size) fails
   // The owner's raises stay, and the billboard is the one that they last asked for.
   claim @plans[seat].raises == (old @plans)[seat].raises
   claim if succeeds and feet > 0 {
-    @plans[seat].billboard is some(sign) and sign.mile == mile and sign.height == feet
+    @plans[seat].billboard is some(billboard)
+      and billboard.mile == mile
+      and billboard.height == feet
   }
 
   claim if succeeds and feet == 0 {
@@ -215,7 +217,7 @@ pub fn Game.order_billboard(edit self, seat: Seat, mile: Mile, feet: Size) fails
   @board.refuse_unless_building()
   var draft = @plans[seat]
   if feet > 0 {
-    draft.billboard = Billboard { mile, height: road.billboard_height(feet) }
+    draft.billboard = Billboard { mile, height: road.check_billboard_height(feet) }
     if not @board.road.is_free(mile) { fail because("something already stands at mile {mile}.") }
   } else if draft.billboard?.mile == mile {
     draft.billboard = none
@@ -292,8 +294,8 @@ pub fn Game.close_building(edit self) -> Day {
   }
 
   claim every seat in 0..max_owners {
-    if result.plans[seat].billboard is some(sign) {
-      result.road.spots[sign.mile].roadside == :billboard(sign.height)
+    if result.plans[seat].billboard is some(billboard) {
+      result.road.spots[billboard.mile].roadside == :billboard(billboard.height)
     }
   }
 
@@ -370,7 +372,7 @@ pub fn Game.close_building(edit self) -> Day {
   if @board.day == last_day {
     @board.phase = :over
   } else {
-    later = @later_plots.split_off(@board.names.size / 2)
+    later = @later_plots.split_off(auction.plots_on_later_day(@board.names.size))
     @board.plots = replace(edit @later_plots, later)
     day.cleared = @board.road.clear(@board.plots)
     @board.travelers = scenery.travelers(edit @rng)

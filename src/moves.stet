@@ -59,7 +59,7 @@ pub fn Contest.play(
     sits_at(old @people, client, asker) and planned == (old @game).plan_of(asker)
   }
 
-  // Nobody else is sent anything, not even a sign that an order was given.
+  // Nobody else is sent anything, not even a hint that an order was given.
   claim if move is not :done {
     every other: ClientId {
       other == client or mail.outbox_of(other) == (old mail).outbox_of(other)

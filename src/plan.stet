@@ -1,4 +1,5 @@
-// What one owner has secretly decided to build today, and its price.
+// What each owner has secretly decided to build today, its price, and whose billboard goes up when
+// rivals have ordered the same mile.
 import ./road { BillboardHeight, Height, Mile, Road, Seat, Statue, max_owners, miles }
 
 pub data Raise { mile: Mile, from: Height, to: Height } where from < to
@@ -45,7 +46,7 @@ pub fn Plan.price(self) -> Int {
 // Each raise is of a different statue, which is this owner's and is as tall as the raise assumes.
 // The billboard's mile is free.
 pub spec fn fits(plan: Plan, seat: Seat, road: Road) -> Bool {
-  if plan.billboard is some(sign) and road.spots[sign.mile].roadside is not :nothing {
+  if plan.billboard is some(billboard) and road.spots[billboard.mile].roadside is not :nothing {
     return false
   }
 
@@ -63,8 +64,8 @@ pub spec fn is_built(plan: Plan, seat: Seat, before: Road, after: Road) -> Bool 
     after.statue_at(raise.mile) == Statue { owner: seat, height: raise.to }
   }
 
-  is_put_up = if plan.billboard is some(sign) {
-    after.spots[sign.mile].roadside == :billboard(sign.height)
+  is_put_up = if plan.billboard is some(billboard) {
+    after.spots[billboard.mile].roadside == :billboard(billboard.height)
   }
 
   rest_is_same = every mile in 0..miles {
@@ -75,7 +76,7 @@ pub spec fn is_built(plan: Plan, seat: Seat, before: Road, after: Road) -> Bool 
 }
 
 pub spec fn builds_at(plan: Plan, mile: Int) -> Bool {
-  (plan.billboard is some(sign) and sign.mile == mile)
+  (plan.billboard is some(billboard) and billboard.mile == mile)
     or any raise in plan.raises { raise.mile == mile }
 }
 
@@ -85,7 +86,7 @@ pub fn Plan.build(self, seat: Seat, edit road: Road) {
   claim is_built(self, seat, old road, road)
 
   for raise in @raises { road.raise(raise.mile, raise.to) }
-  if @billboard is some(sign) { road.put_up(sign.mile, sign.height) }
+  if @billboard is some(billboard) { road.put_up(billboard.mile, billboard.height) }
 }
 
 // Leaves one billboard for each mile: the tallest, then the poorest owner's, then the one in the

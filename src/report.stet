@@ -21,8 +21,8 @@ pub fn for_day(day: Day, reader: Seat, owner: Seat) -> Text {
   }
 
   for seat, name in day.names {
-    sign = day.plans[seat].billboard else continue
-    lines.push("{name} put up {wording.describe(sign)}.")
+    billboard = day.plans[seat].billboard else continue
+    lines.push("{name} put up {wording.describe(billboard)}.")
   }
 
   if reader == owner and day.lost_miles[reader] is some(mile) {

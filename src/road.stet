@@ -28,7 +28,7 @@ pub fn Statue.height_with(self, feet: Size) -> Height fails Refusal {
   Height.of(@height + feet) else fail because("the county allows nothing over {max_height} ft.")
 }
 
-pub fn billboard_height(feet: Size) -> BillboardHeight fails Refusal {
+pub fn check_billboard_height(feet: Size) -> BillboardHeight fails Refusal {
   BillboardHeight.of(feet)
     else fail because("a billboard is {min_billboard} to {max_billboard} ft tall.")
 }
@@ -123,17 +123,17 @@ pub proof fn walls_are_opaque(road: Road, from: Mile, wall: Mile, to: Mile) {
 pub proof fn billboards_are_opaque(
   road: Road,
   from: Mile,
-  sign: Mile,
+  site: Mile,
   to: Mile,
   feet: BillboardHeight,
 ) {
-  require road.spots[sign].roadside == :billboard(feet) and is_between(sign, from, to)
+  require road.spots[site].roadside == :billboard(feet) and is_between(site, from, to)
   require road.can_see(from, to)
 
   claim {
     eye = road.spots[from].ground + eye_height
-    top = road.spots[sign].ground + feet
-    (top - eye) * (to - from).abs() < (top_of(road.spots[to]) - eye) * (sign - from).abs()
+    top = road.spots[site].ground + feet
+    (top - eye) * (to - from).abs() < (top_of(road.spots[to]) - eye) * (site - from).abs()
   }
 }
 

@@ -101,15 +101,15 @@ fn choose_billboard(board: Board, seat: Seat, raised: [Raise]) -> Billboard? {
 
   sites = List
     .filled_by(miles, mile => Billboard { mile, height: tallest })
-    .filter(sign => road.is_free(sign.mile))
-  site = try sites.max_by(sign => net_earnings(board, road, seat, sign))
-  signs = affordable.map(height => Billboard { ..site, height })
-  best = try signs.max_by(sign => net_earnings(board, road, seat, sign))
+    .filter(billboard => road.is_free(billboard.mile))
+  site = try sites.max_by(billboard => net_earnings(board, road, seat, billboard))
+  candidates = affordable.map(height => Billboard { ..site, height })
+  best = try candidates.max_by(billboard => net_earnings(board, road, seat, billboard))
   if net_earnings(board, road, seat, best) > earnings(board, road, seat) { best } else { none }
 }
 
-fn net_earnings(board: Board, road: Road, seat: Seat, sign: Billboard) -> Int {
+fn net_earnings(board: Board, road: Road, seat: Seat, billboard: Billboard) -> Int {
   var trial = copy road
-  trial.put_up(sign.mile, sign.height)
-  earnings(board, trial, seat) - sign.price()
+  trial.put_up(billboard.mile, billboard.height)
+  earnings(board, trial, seat) - billboard.price()
 }

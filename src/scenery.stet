@@ -1,13 +1,18 @@
 // The parts of a game that are left to chance: its hills, its plots and each day's travelers.
 import random { Rng }
-import ./road { Ground, Mile, Road, Spot, max_ground, miles }
+import ./auction
+import ./board { last_day }
+import ./road { Ground, Mile, Road, Spot, max_ground, max_owners, miles }
 import ./traffic { Heading, Traveler }
 
-pub const plot_count = 13
+// Every road has as many plots as the largest game puts up for sale, which is 13.
+const plot_count =
+  auction.plots_on_first_day(max_owners) + (last_day - 1) * auction.plots_on_later_day(max_owners)
+
 const plot_spacing = 5
 const first_plot = 4
-const billboard_count = 3
-const billboard_height = 30
+const starting_billboard_count = 3
+const starting_billboard_height = 30
 
 // How many travelers go each way. The steady ones get hungry anywhere, and the rush at one place.
 const steady_travelers = 60
@@ -24,8 +29,8 @@ pub fn landscape(edit rng: Rng) -> Landscape {
   var plots = List.filled_by(plot_count, i => Mile(first_plot + i * plot_spacing + rng.below(3)))
   open_miles =
     List.filled_by(miles, mile => mile).filter(mile => plots.all(plot => (plot - mile).abs() > 1))
-  for mile in rng.sample(open_miles, billboard_count) {
-    highway.spots[mile].roadside = :billboard(billboard_height)
+  for mile in rng.sample(open_miles, starting_billboard_count) {
+    highway.spots[mile].roadside = :billboard(starting_billboard_height)
   }
 
   rng.shuffle(edit plots)

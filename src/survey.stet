@@ -24,7 +24,7 @@ pub fn forecast(board: Board, seat: Seat, plan: Plan, mile: Mile, feet: Size?) -
     if raise.mile != mile { site.raise(raise.mile, raise.to) }
   }
 
-  if plan.billboard is some(sign) { site.put_up(sign.mile, sign.height) }
+  if plan.billboard is some(billboard) { site.put_up(billboard.mile, billboard.height) }
 
   ordered = plan.raises.first_where(raise => raise.mile == mile)?.to else statue.height
   height = if feet is some(added) { statue.height_with(added) } else { ordered }
@@ -67,7 +67,7 @@ fn cell(text: Str) -> Text { text.pad_start(5) }
 // any that's in `plan`.
 pub fn scout(board: Board, seat: Seat, plan: Plan, feet: Size) -> Text fails Refusal {
   board.refuse_unless_building()
-  height = road.billboard_height(feet)
+  height = road.check_billboard_height(feet)
   var site = copy board.road
   for raise in plan.raises { site.raise(raise.mile, raise.to) }
 

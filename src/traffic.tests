@@ -48,13 +48,13 @@ fn first_above_horizon(tops: [Int], statues: [Int], eye: Int, ahead: [Int]) -> I
 
 test "travelers agree with a model that sweeps the horizon" (
   grounds: [Ground; miles],
-  signs: [(Mile, BillboardHeight); 4],
+  billboards: [(Mile, BillboardHeight); 4],
   statues: [(Mile, Height); 5],
   traveler: Traveler,
 ) {
   var world = samples.flat_road(), tops = grounds.map(ground => Int(ground))
   for mile, ground in grounds { world.spots[mile].ground = ground }
-  for (mile, height) in signs {
+  for (mile, height) in billboards {
     world.spots[mile].roadside = :billboard(height)
     tops[mile] = grounds[mile] + height
   }

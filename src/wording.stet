@@ -21,8 +21,8 @@ pub fn overview(board: Board) -> Text {
     lines.push(picture.hunger(board.travelers))
   }
 
-  signs = board.road.billboards()
-  if not signs.is_empty() { lines.push(listing("Billboards", signs)) }
+  billboards = board.road.billboards()
+  if not billboards.is_empty() { lines.push(listing("Billboards", billboards)) }
   for seat in board.seats() { lines.push(holdings(board, seat)) }
   lines.push(next_step(board))
   lines.join("\n")
@@ -80,12 +80,16 @@ pub fn orders(bids: [Bid], plan: Plan) -> Text {
     parts.push("mile {raise.mile} up to {raise.to} ft for ${raise.price()}")
   }
 
-  if plan.billboard is some(sign) { parts.push("{describe(sign)} for ${sign.price()}") }
+  if plan.billboard is some(billboard) {
+    parts.push("{describe(billboard)} for ${billboard.price()}")
+  }
 
   "Your secret orders: {if parts.is_empty() { "none" } else { parts.join(", ") }}."
 }
 
-pub fn describe(sign: Billboard) -> Text { "a {sign.height} ft billboard at mile {sign.mile}" }
+pub fn describe(billboard: Billboard) -> Text {
+  "a {billboard.height} ft billboard at mile {billboard.mile}"
+}
 
 pub fn sales(board: Board, sold: [Bid]) -> Text {
   var lines: List<Text> = ["", "=== SOLD ==="]
