@@ -4,7 +4,6 @@ part moves, rounds, leaving, secrecy
 
 import codec
 import shared_state { Tx }
-import ./board { Board }
 import ./command { Move }
 import ./countdown { Countdown, turn_time, warning_time }
 import ./game { Day, Game }
@@ -119,16 +118,18 @@ pub fn Contest.keys(self) -> List<SeatKey> { @people.map(person => person.key) }
 pub fn Contest.is_over(self) -> Bool { @game.board.phase is :over }
 
 // What each key gets from now on.
-pub fn Contest.endings(self) -> List<(SeatKey, Text)> {
+pub fn Contest.endings(self) -> List<(SeatKey, List<Text>)> {
   require @is_over()
 
-  // Everyone has their own seat's, whether they're here or not.
+  // Everyone has what `close_round` sends to their own seat, whether they were here or not.
   claim @yesterday is some(last) and result.size == @people.size and every at, person in @people {
-    result[at] == (person.key, report.ending(last.value, @game.board, person.seat))
+    result[at]
+      == (person.key, report.end_of_day(last.value, wording.overview(@game.board), person.seat))
   }
 
   day = @yesterday else panic("a game ends with a day")
-  @people.map(person => (person.key, report.ending(day.value, @game.board, person.seat)))
+  overview = wording.overview(@game.board)
+  @people.map(person => (person.key, report.end_of_day(day.value, overview, person.seat)))
 }
 
 fn Contest.position_of(self, client: ClientId) -> Int {

@@ -177,6 +177,6 @@ test "endings are kept for the last thousand games to finish, whatever is desert
 
   _ = play_and_leave(edit bench, rounds: 10)
   expect bench.ask(oldest) == wrong and bench.ask(finished[0]) == ending
-  expect bench.endings_kept() == 2 * 1000
+  expect bench.endings().texts.size() == 2 * 1000
   expect bench.ask(deserted[1]).text.contains("DAY 1 OF 5: AUCTION")
 }

@@ -45,6 +45,12 @@ pub fn Mail.send(edit self, edit tx: Tx, client: ClientId, message: Str) {
   }
 }
 
+pub fn Mail.send_each(edit self, edit tx: Tx, client: ClientId, messages: [Text]) {
+  claim every message in messages { Mail.send(_, _, client, message) called }
+
+  for message in messages { @send(edit tx, client, message) }
+}
+
 pub fn Mail.send_to_all(edit self, edit tx: Tx, clients: [ClientId], message: Str) {
   for client in clients { @send(edit tx, client, message) }
 }

@@ -1,12 +1,20 @@
 // The report that ends a day. None of these texts ends with a line ending.
-import ./board { Board, meal_price }
+import ./board { last_day, meal_price }
 import ./game { Day }
 import ./picture { mascot }
 import ./road { Mile, Road, Seat, miles }
 import ./traffic { Heading, Traveler }
 import ./wording
 
-pub const play_again: Text = "Type join NAME to play again."
+// The messages that `reader` is sent as a day ends, where `overview` shows the board after it.
+// Those of the last day are the reader's ending.
+pub fn end_of_day(day: Day, overview: Str, reader: Seat) -> List<Text> {
+  claim result.has(for_day(day, reader, owner: reader))
+
+  var messages: List<Text> = [for_day(day, reader, owner: reader), overview]
+  if day.number == last_day { messages.push("Type join NAME to play again.") }
+  messages
+}
 
 // The day from `owner`'s side, as `reader` may be told it: its results, the stretches of road that
 // `owner` captured, and the billboards that come down for the next auction. secrecy.stet proves
@@ -52,11 +60,6 @@ pub fn for_day(day: Day, reader: Seat, owner: Seat) -> Text {
   }
 
   lines.join("\n")
-}
-
-// All that `reader` is sent as the game's last day ends.
-pub fn ending(day: Day, board: Board, reader: Seat) -> Text {
-  "{for_day(day, reader, owner: reader)}\n{wording.overview(board)}\n{play_again}"
 }
 
 fn meals(count: Int) -> Text { count.with_noun("meal", "meals") }

@@ -149,6 +149,20 @@ fn Contest.close_round(edit self, edit mail: Mail, edit tx: Tx, now: MonotonicTi
     }
   }
 
+  // It's one of the messages that end the day, which on the last day are what `endings` keeps.
+  claim if (old @game).board.phase is :building and @yesterday is some(kept) {
+    every each in old @people {
+      if each.client() is some(reader) {
+        Mail.send_each(
+          _,
+          _,
+          reader,
+          report.end_of_day(kept.value, wording.overview(@game.board), each.seat),
+        ) called
+      }
+    }
+  }
+
   @countdown = :stopped
 
   // Robots go last, so a person wins a tie with one.
@@ -159,17 +173,18 @@ fn Contest.close_round(edit self, edit mail: Mail, edit tx: Tx, now: MonotonicTi
   if @game.board.phase is :bidding {
     sold = @game.close_bidding()
     mail.send_to_all(edit tx, @clients(), wording.sales(@game.board, sold))
+    mail.send_to_all(edit tx, @clients(), wording.overview(@game.board))
   } else {
     day = @game.close_building()
+    overview = wording.overview(@game.board)
     for person in @people {
       client = person.client() else continue
-      mail.send(edit tx, client, report.for_day(day, person.seat, owner: person.seat))
+      mail.send_each(edit tx, client, report.end_of_day(day, overview, person.seat))
     }
 
     @yesterday = Frozen.of(day)
   }
 
-  mail.send_to_all(edit tx, @clients(), wording.overview(@game.board))
   for edit person in @people {
     person.attention = if person.is_expected(now) { :thinking } else { :away }
   }

@@ -164,9 +164,9 @@ pub proof fn beaten_billboards_stay_secret(a: Day, b: Day, reader: Seat, owner: 
 }
 
 // Nor does an ending.
-pub proof fn endings_keep_secrets(a: Day, b: Day, board: Board, reader: Seat) {
+pub proof fn endings_keep_secrets(a: Day, b: Day, overview: Str, reader: Seat) {
   require identical(a, Day { ..b, lost_miles: a.lost_miles })
   require a.lost_miles[reader] == b.lost_miles[reader]
 
-  claim report.ending(a, board, reader) == report.ending(b, board, reader)
+  claim report.end_of_day(a, overview, reader) == report.end_of_day(b, overview, reader)
 }

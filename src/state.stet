@@ -1,22 +1,19 @@
 // The state that all connections share. A change runs on a draft, so a command that's refused or
 // that panics leaves everything as it was.
-import shared_state { KeyQueue, Queue, SharedState, Table, Tx, Visitor }
+import shared_state { KeyQueue, SharedState, Table, Tx, Visitor }
 import tasks
 import ./board { min_owners }
 import ./command { Command }
 import ./contest { Contest }
+import ./endings { Endings }
 import ./help
 import ./mail { ClientId, Mail }
 import ./refusal { Refusal, because }
-import ./report
 import ./room { Name, Room }
 import ./seat_key { SeatKey }
 
 // Games that everyone has left are kept for them to rejoin. Past this many, the oldest is dropped.
 const max_deserted = 1000
-
-// Endings are kept for this many games, which are the last to finish.
-const max_finished = 1000
 
 // How often the clocks are checked. A sleep runs a little long, so with a whole second, the warning
 // would sometimes find under 19 seconds left.
@@ -38,8 +35,7 @@ pub type State {
   contests: Table<ContestId, Contest> = Table(),
   keys: Table<SeatKey, ContestId> = Table(),
   deserted: KeyQueue<ContestId> = KeyQueue(),
-  endings: Table<SeatKey, Text> = Table(),
-  finished: Queue<List<SeatKey>> = Queue(),  // the keys in `endings`, by game and oldest first
+  endings: Endings = Endings(),
   contests_started: Int = 0,
   fixed_seed: Int?,
 }
@@ -51,8 +47,7 @@ fn State.visit_tables(edit self, edit visitor: Visitor) {
   @contests.visit(edit visitor)
   @keys.visit(edit visitor)
   @deserted.visit(edit visitor)
-  @endings.visit(edit visitor)
-  @finished.visit(edit visitor)
+  @endings.visit_tables(edit visitor)
 }
 
 // With a `fixed_seed`, every game has the same hills, plots and travelers.
@@ -89,11 +84,7 @@ fn State.leave(edit self, edit tx: Tx, client: ClientId, departure: Departure) {
         :quit => played.quit(edit @mail, edit tx, client, Clock.monotonic())
       }
 
-      if played.is_over() {
-        @finish(edit tx, id)
-      } else if played.clients().is_empty() {
-        @desert(id)
-      }
+      if played.is_over() { @finish(id) } else if played.clients().is_empty() { @desert(id) }
     }
     none => {}
   }
@@ -129,7 +120,7 @@ pub fn State.run(edit self, edit tx: Tx, client: ClientId, command: Command) fai
     :move(move) => {
       id = @contest_of(client)
       @contests.at_to_edit(id).play(edit @mail, edit tx, client, move, Clock.monotonic())
-      if @contests.at(id).is_over() { @finish(edit tx, id) }
+      if @contests.at(id).is_over() { @finish(id) }
     }
   }
 }
@@ -140,7 +131,7 @@ fn State.rejoin(edit self, edit tx: Tx, client: ClientId, key: SeatKey) fails Re
     succeeds == not (old @places).has(client) and (fails or Mail.send(_, _, client, kept) called)
   }
 
-  claim if (old @endings).has(key) {
+  claim if (old @endings).get(key) is not none {
     identical(self, State { ..old self, mail: @mail }) and every other: ClientId {
       other == client or @mail.outbox_of(other) == (old @mail).outbox_of(other)
     }
@@ -168,18 +159,9 @@ fn State.desert(edit self, id: ContestId) {
 }
 
 // Frees the players of a game that's over to join another, and keeps only its endings.
-fn State.finish(edit self, edit tx: Tx, id: ContestId) {
-  for client in @contests.at(id).clients() {
-    @places.remove(client)
-    @mail.send(edit tx, client, report.play_again)
-  }
-
-  for (key, ending) in @contests.at(id).endings() { @endings.put(key, ending) }
-  @finished.push_back(@contests.at(id).keys())
-  if @finished.size() > max_finished and @finished.pop_front() is some(oldest) {
-    for key in oldest { @endings.remove(key) }
-  }
-
+fn State.finish(edit self, id: ContestId) {
+  for client in @contests.at(id).clients() { @places.remove(client) }
+  @endings.keep(@contests.at(id).endings())
   @forget(id)
 }
 
@@ -258,5 +240,5 @@ pub fn keep_time() {
 fn State.ring_alarm(edit self, edit tx: Tx, id: ContestId) {
   edit due = @contests.get_to_edit(id) else return  // Its players may have just finished it.
   due.ring_alarm(edit @mail, edit tx, Clock.monotonic())
-  if due.is_over() { @finish(edit tx, id) }
+  if due.is_over() { @finish(id) }
 }

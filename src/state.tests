@@ -61,7 +61,7 @@ pub fn Bench.ring_alarms(edit self) {
 
 pub fn Bench.has_games(self) -> Bool { not @state.keys.is_empty() }
 
-pub fn Bench.endings_kept(self) -> Size { @state.endings.size() }
+pub fn Bench.endings(self) -> read Endings { @state.endings }
 
 // Some visitors' connections, and their keys if they've been seated together.
 pub data Party { clients: List<ClientId>, keys: List<SeatKey> = [] }
