@@ -20,6 +20,15 @@ pub fn end_of_day(day: Day, overview: Str, reader: Seat) -> List<Text> {
 // `owner` captured, and the billboards that come down for the next auction. secrecy.stet proves
 // that it tells of no rival's beaten billboard.
 pub fn for_day(day: Day, reader: Seat, owner: Seat) -> Text {
+  if reader == owner {
+    write_report(day, owner, whose: "Your", lost_mile: day.lost_miles[owner])
+  } else {
+    write_report(day, owner, whose: "{day.names[owner]}'s", lost_mile: none)
+  }
+}
+
+// This mustn't read `day.lost_miles`. The proof of secrecy rests on its being given just the one.
+fn write_report(day: Day, owner: Seat, whose: Str, lost_mile: Mile?) -> Text {
   var lines: List<Text> = ["", "=== END OF DAY {day.number} ==="]
   for seat, name in day.names {
     for raise in day.plans[seat].raises {
@@ -33,7 +42,7 @@ pub fn for_day(day: Day, reader: Seat, owner: Seat) -> Text {
     lines.push("{name} put up {wording.describe(billboard)}.")
   }
 
-  if reader == owner and day.lost_miles[reader] is some(mile) {
+  if lost_mile is some(mile) {
     lines.push("Your billboard at mile {mile} wasn't built, since a rival's took the spot.")
   }
 
@@ -45,8 +54,6 @@ pub fn for_day(day: Day, reader: Seat, owner: Seat) -> Text {
   lines.push(
     "{(day.travelers.size - day.meals.sum()).with_noun("traveler", "travelers")} left hungry."
   )
-
-  whose = if reader == owner { "Your" } else { "{day.names[owner]}'s" }
   for (mile, _) in day.road.statues_of(owner) {
     sold = day.travelers.count(traveler => traffic.choose(day.road, traveler)?.diner == mile)
     lines.push("{whose} {mascot(owner).name} at mile {mile} sold {meals(sold)}. It captured")
