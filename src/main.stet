@@ -27,12 +27,13 @@ claim never uses Game.order_billboard except [Contest.play, Contest.close_round]
 claim never uses SeatKey.expose except [Contest.announce_start]
 
 // A game is told the time as it is when its own change runs. A reading that was taken earlier, or
-// for another game, can be seconds old on a busy server.
-claim before Contest.ring_alarm(now: now) inside State.ring_alarm { is_fresh(now) }
-claim before Contest.play(now: now) inside State.run { is_fresh(now) }
+// for another game, can be seconds old on a busy server. Whatever may end a game also has to go
+// through `advance`, which then finishes it.
+claim before Contest.ring_alarm(now: now) inside State.advance { is_fresh(now) }
+claim before Contest.play(now: now) inside State.advance { is_fresh(now) }
+claim before Contest.quit(now: now) inside State.advance { is_fresh(now) }
+claim before Contest.cut_off(now: now) inside State.advance { is_fresh(now) }
 claim before Contest.rejoin(now: now) inside State.run { is_fresh(now) }
-claim before Contest.quit(now: now) inside State.leave { is_fresh(now) }
-claim before Contest.cut_off(now: now) inside State.leave { is_fresh(now) }
 
 spec fn is_fresh(now: MonotonicTime) -> Bool { last Clock.monotonic returned now }
 

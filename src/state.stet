@@ -78,13 +78,12 @@ fn State.leave(edit self, edit tx: Tx, client: ClientId, departure: Departure) {
       }
     }
     some(:playing(id)) => {
-      edit played = @contests.at_to_edit(id)
-      match departure {
-        :cut_off => played.cut_off(edit @mail, edit tx, client, Clock.monotonic())
-        :quit => played.quit(edit @mail, edit tx, client, Clock.monotonic())
-      }
+      @advance(id, (played, outboxes, now) => match departure {
+        :cut_off => played.cut_off(edit outboxes, edit tx, client, now)
+        :quit => played.quit(edit outboxes, edit tx, client, now)
+      })
 
-      if played.is_over() { @finish(id) } else if played.clients().is_empty() { @desert(id) }
+      if @contests.get(id) is some(left) and left.clients().is_empty() { @desert(id) }
     }
     none => {}
   }
@@ -117,11 +116,9 @@ pub fn State.run(edit self, edit tx: Tx, client: ClientId, command: Command) fai
       @greet_guest(edit tx, room_name)
     }
     :start => @start(edit tx, @room_of(client))
-    :move(move) => {
-      id = @contest_of(client)
-      @contests.at_to_edit(id).play(edit @mail, edit tx, client, move, Clock.monotonic())
-      if @contests.at(id).is_over() { @finish(id) }
-    }
+    :move(move) => @advance(@contest_of(client), (played, outboxes, now) => {
+      played.play(edit outboxes, edit tx, client, move, now)
+    })
   }
 }
 
@@ -156,6 +153,18 @@ fn State.rejoin(edit self, edit tx: Tx, client: ClientId, key: SeatKey) fails Re
 fn State.desert(edit self, id: ContestId) {
   @deserted.push_back(id)
   if @deserted.size() > max_deserted and @deserted.first() is some(oldest) { @forget(oldest) }
+}
+
+// Lets something happen that may close a round, at the time that it is now, and finishes the game
+// if that was its last. main.stet claims that no such event goes around this.
+fn State.advance<E>(
+  edit self,
+  id: ContestId,
+  event: fn(edit Contest, edit Mail, MonotonicTime) fails E,
+) fails E {
+  edit played = @contests.at_to_edit(id)
+  event(edit played, edit @mail, Clock.monotonic())
+  if played.is_over() { @finish(id) }
 }
 
 // Frees the players of a game that's over to join another, and keeps only its endings.
@@ -238,7 +247,6 @@ pub fn keep_time() {
 }
 
 fn State.ring_alarm(edit self, edit tx: Tx, id: ContestId) {
-  edit due = @contests.get_to_edit(id) else return  // Its players may have just finished it.
-  due.ring_alarm(edit @mail, edit tx, Clock.monotonic())
-  if due.is_over() { @finish(id) }
+  if not @contests.has(id) { return }  // Its players may have just finished it.
+  @advance(id, (due, outboxes, now) => due.ring_alarm(edit outboxes, edit tx, now))
 }
