@@ -3,7 +3,7 @@
 import random { Rng }
 import ./auction { Bid }
 import ./board { Board, last_day, meal_price, min_owners, starting_cash }
-import ./plan { Billboard, Plan, Raise }
+import ./plan { Billboard, Plan }
 import ./refusal { Refusal, because }
 import ./road { Mile, Road, Seat, Statue, first_height, max_height, max_owners, miles }
 import ./scenery
@@ -117,8 +117,7 @@ pub fn Game.close_bidding(edit self) -> List<Bid> {
     invariant is_settled(before, @board, sales[..at])
 
     @board.cash[sale.seat] -= sale.dollars
-    @board.road.spots[sale.plot].roadside =
-      :statue(Statue { owner: sale.seat, height: first_height })
+    @board.road.open_diner(sale.plot, sale.seat)
   }
 
   @board.phase = :building
@@ -173,13 +172,7 @@ pub fn Game.raise(edit self, seat: Seat, mile: Mile, feet: Size) fails Refusal {
 
   @board.refuse_unless_building()
   statue = @board.own_statue(seat, mile)
-  var draft = @plans[seat]
-  draft.raises.retain(raise => raise.mile != mile)
-  if feet > 0 {
-    draft.raises.push(Raise { mile, from: statue.height, to: statue.height_with(feet) })
-  }
-
-  @adopt(seat, draft)
+  @adopt(seat, @plans[seat].with_raise(mile, from: statue.height, to: statue.height_with(feet)))
 }
 
 // The statue is this owner's, its new height is legal, and they can pay for it on top of their

@@ -26,21 +26,35 @@ pub spec fn bill_for(raises: [Raise]) -> Int {
   raises.sum(raise => cost_of_feet(raise.from, raise.to))
 }
 
+pub fn raise_price(from: Height, to: Height) -> Int {
+  price_from_the_ground(to) - price_from_the_ground(from)
+}
+
 pub fn Raise.price(self) -> Int {
   claim result == cost_of_feet(@from, @to)
   claim @to - @from <= result <= 3 * (@to - @from)
 
-  price_from_the_ground(@to) - price_from_the_ground(@from)
+  raise_price(@from, @to)
 }
 
 // A billboard costs $1 a foot, however tall it is.
-pub fn Billboard.price(self) -> Int { @height }
+pub fn billboard_price(height: BillboardHeight) -> Int { height }
+
+pub fn Billboard.price(self) -> Int { billboard_price(@height) }
 
 pub fn Plan.price(self) -> Int {
   claim result == bill_for(@raises) + (@billboard?.height else 0)
   claim result >= 0
 
   @raises.sum(raise => raise.price()) + (@billboard?.price() else 0)
+}
+
+// This plan with a new order for the statue at `mile`, in place of any earlier one. If `to` is the
+// same as `from`, that only cancels the earlier one.
+pub fn Plan.with_raise(self, mile: Mile, from: Height, to: Height) -> Plan {
+  var raises = @raises.filter(raise => raise.mile != mile)
+  if to != from { raises.push(Raise { mile, from, to }) }
+  Plan { ..self, raises }
 }
 
 // Each raise is of a different statue, which is this owner's and is as tall as the raise assumes.
@@ -85,6 +99,17 @@ pub fn Plan.build(self, seat: Seat, edit road: Road) {
 
   claim is_built(self, seat, old road, road)
 
+  @apply(edit road)
+}
+
+// How this road would be, if the plan were built.
+pub fn Plan.tried_on(self, road: Road) -> Road {
+  var trial = copy road
+  @apply(edit trial)
+  trial
+}
+
+fn Plan.apply(self, edit road: Road) {
   for raise in @raises { road.raise(raise.mile, raise.to) }
   if @billboard is some(billboard) { road.put_up(billboard.mile, billboard.height) }
 }

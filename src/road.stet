@@ -179,6 +179,13 @@ pub fn Road.raise(edit self, mile: Mile, height: Height) {
   if edit @spots[mile].roadside is :statue(statue) { statue.height = height }
 }
 
+// Puts up the statue that a plot comes with.
+pub fn Road.open_diner(edit self, plot: Mile, owner: Seat) {
+  require @is_free(plot)
+
+  @spots[plot].roadside = :statue(Statue { owner, height: first_height })
+}
+
 pub fn Road.put_up(edit self, mile: Mile, height: BillboardHeight) {
   require @is_free(mile)
 

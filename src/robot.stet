@@ -3,8 +3,8 @@
 import ./auction { Bid }
 import ./board { Board, last_day, meal_price }
 import ./game { Game }
-import ./plan { Billboard, Raise }
-import ./road { BillboardHeight, Mile, Road, Seat, Statue, first_height, max_height, miles }
+import ./plan { Billboard, Plan, Raise, billboard_price }
+import ./road { BillboardHeight, Mile, Road, Seat, max_height, miles }
 import ./traffic { Heading, Traveler }
 
 const raise_step = 10
@@ -50,7 +50,7 @@ fn choose_bids(board: Board, seat: Seat) -> List<Bid> {
   now = earnings(board, board.road, seat)
   board.plots.map(plot => {
     var road = copy board.road
-    road.spots[plot].roadside = :statue(Statue { owner: seat, height: first_height })
+    road.open_diner(plot, seat)
     gain = max(earnings(board, road, seat) - now, 0)
 
     // An empty road flatters every plot, since the rivals' diners haven't opened yet.
@@ -93,10 +93,10 @@ fn best_raise(board: Board, road: Road, seat: Seat, mile: Mile, cash: Int) -> Ra
 // Finds the mile for the tallest billboard that's affordable after `raised`, and then the height
 // that pays best there, if any does. Trying every height at every mile would hold up the server.
 fn choose_billboard(board: Board, seat: Seat, raised: [Raise]) -> Billboard? {
-  var road = copy board.road
-  for raise in raised { road.raise(raise.mile, raise.to) }
-  cash = board.cash[seat] - raised.sum(raise => raise.price())
-  affordable = billboard_heights.filter(height => Billboard { mile: 0, height }.price() <= cash)
+  planned = Plan { raises: raised }
+  road = planned.tried_on(board.road)
+  cash = board.cash[seat] - planned.price()
+  affordable = billboard_heights.filter(height => billboard_price(height) <= cash)
   tallest = try affordable.last()
 
   sites = List
@@ -109,7 +109,5 @@ fn choose_billboard(board: Board, seat: Seat, raised: [Raise]) -> Billboard? {
 }
 
 fn net_earnings(board: Board, road: Road, seat: Seat, billboard: Billboard) -> Int {
-  var trial = copy road
-  trial.put_up(billboard.mile, billboard.height)
-  earnings(board, trial, seat) - billboard.price()
+  earnings(board, Plan { billboard }.tried_on(road), seat) - billboard.price()
 }

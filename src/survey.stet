@@ -2,9 +2,9 @@
 // alone.
 import ./board { Board, meal_price }
 import ./picture
-import ./plan { Plan, Raise }
+import ./plan { Billboard, Plan, raise_price }
 import ./refusal { Refusal, because }
-import ./road { Height, Mile, Road, Seat, Statue, first_height, max_height, miles }
+import ./road { Mile, Road, Seat, Statue, max_height, miles }
 import ./traffic
 
 const table_step = 10
@@ -14,22 +14,18 @@ const max_scouted = 5
 // that's for sale, it's a new one of `seat`'s.
 pub fn forecast(board: Board, seat: Seat, plan: Plan, mile: Mile, feet: Size?) -> Text
     fails Refusal {
-  var site = copy board.road
-  if board.is_for_sale(mile) {
-    site.spots[mile].roadside = :statue(Statue { owner: seat, height: first_height })
+  var today = copy board.road
+  if board.is_for_sale(mile) { today.open_diner(mile, seat) }
+  statue = today.statue_at(mile) else fail because("mile {mile} has no statue, and isn't for sale.")
+
+  asked = match feet {
+    some(added) => plan.with_raise(mile, from: statue.height, to: statue.height_with(added))
+    none => plan
   }
 
-  statue = site.statue_at(mile) else fail because("mile {mile} has no statue, and isn't for sale.")
-  for raise in plan.raises {
-    if raise.mile != mile { site.raise(raise.mile, raise.to) }
-  }
-
-  if plan.billboard is some(billboard) { site.put_up(billboard.mile, billboard.height) }
-
-  ordered = plan.raises.first_where(raise => raise.mile == mile)?.to else statue.height
-  height = if feet is some(added) { statue.height_with(added) } else { ordered }
-  table = price_table(board, site, mile, statue)
-  site.raise(mile, height)
+  site = asked.tried_on(today)
+  height = site.statue_at(mile)?.height else panic("a plan takes no statue down")
+  table = price_table(board, today, plan, mile, statue)
   meals = traffic.drive(site, board.travelers)[statue.owner]
   """
     With a {height} ft {picture.mascot(statue.owner).name} at mile {mile}, if no rival builds:
@@ -44,21 +40,17 @@ pub fn forecast(board: Board, seat: Seat, plan: Plan, mile: Mile, feet: Size?) -
 
 // For each of several raises, its price, how many miles the statue would be seen from, and all the
 // meals that its owner would sell.
-fn price_table(board: Board, site: Road, mile: Mile, statue: Statue) -> Text {
-  var feet = "feet ", prices = "cost ", sight = "seen ", meals = "meals", trial = copy site
+fn price_table(board: Board, today: Road, plan: Plan, mile: Mile, statue: Statue) -> Text {
+  var feet = "feet ", prices = "cost ", sight = "seen ", meals = "meals"
   for height in statue.height..=max_height by table_step {
-    trial.raise(mile, height)
+    trial = plan.with_raise(mile, from: statue.height, to: height).tried_on(today)
     feet.add(cell("+{height - statue.height}"))
-    prices.add(cell("${price(mile, statue.height, height)}"))
+    prices.add(cell("${raise_price(statue.height, height)}"))
     sight.add(cell("{List.filled_by(miles, from => trial.can_see(from, mile)).count(can => can)}"))
     meals.add(cell("{traffic.drive(trial, board.travelers)[statue.owner]}"))
   }
 
   "{feet}\n{prices}\n{sight}\n{meals}"
-}
-
-fn price(mile: Mile, from: Height, to: Height) -> Int {
-  if from == to { 0 } else { Raise { mile, from, to }.price() }
 }
 
 fn cell(text: Str) -> Text { text.pad_start(5) }
@@ -68,15 +60,13 @@ fn cell(text: Str) -> Text { text.pad_start(5) }
 pub fn scout(board: Board, seat: Seat, plan: Plan, feet: Size) -> Text fails Refusal {
   board.refuse_unless_building()
   height = road.check_billboard_height(feet)
-  var site = copy board.road
-  for raise in plan.raises { site.raise(raise.mile, raise.to) }
+  site = Plan { raises: plan.raises }.tried_on(board.road)
 
   without = traffic.drive(site, board.travelers)[seat]
   var gains = List<(Mile, Int)>()
   for mile in 0..miles {
     if not site.is_free(mile) { continue }
-    var trial = copy site
-    trial.put_up(mile, height)
+    trial = Plan { billboard: Billboard { mile, height } }.tried_on(site)
     gain = traffic.drive(trial, board.travelers)[seat] - without
     if gain > 0 { gains.push((mile, gain)) }
   }

@@ -1,6 +1,7 @@
 import server/scenarios
 import ./game { Game }
 import ./main { with_server }
+import ./plan { Raise }
 import ./samples { OneOfThree }
 import ./scenes { finish_round, first_plots, receive, send, start_building, start_duel, start_four }
 import ./state { Bench }
