@@ -51,7 +51,8 @@ pub fn Game.bid(edit self, seat: Seat, plot: Mile, dollars: Size) fails Refusal 
   claim succeeds == (@board.is_for_sale(plot) and dollars <= @board.cash[seat])
   claim if fails { @bids == old @bids }
 
-  // All other bids stay, in the order that breaks ties, and this one goes to the back.
+  // All other bids stay, in the order that breaks ties, and this one goes to the back. So nobody is
+  // held to a bid that they didn't make, or that they took back.
   claim if succeeds { @bids == with_bid(old @bids, Bid { seat, plot, dollars }) }
 
   // So what it does to the bidder's own bids depends on nobody else's, and it touches no rival's.
@@ -63,13 +64,6 @@ pub fn Game.bid(edit self, seat: Seat, plot: Mile, dollars: Size) fails Refusal 
     other == seat or has_same_orders(self, old self, other)
   } by {
     bids_are_separate(old @bids, Bid { seat, plot, dollars }, other)
-  }
-
-  // Nobody is held to a bid that they didn't make, or that they took back.
-  claim if succeeds and dollars > 0 { @bids.has(Bid { seat, plot, dollars }) }
-  claim every bid in @bids {
-    is_replaced = succeeds and bid.seat == seat and bid.plot == plot
-    if is_replaced { bid.dollars == dollars > 0 } else { (old @bids).has(bid) }
   }
 
   if @board.phase is not :bidding { fail because("today's auction is over.") }
