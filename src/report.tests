@@ -82,7 +82,7 @@ test "a day's report ends with the billboards that come down, from west to east"
     """)
 }
 
-// What those orders lead to, up to the reader's own statues.
+// What `order_raise_and_billboard` leads to, up to the reader's own statues.
 const first_day: Text = """
 
   === END OF DAY 1 ===
