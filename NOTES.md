@@ -26,7 +26,7 @@
 **Auctions and orders**
 - The first auction has one plot more than there are owners. Later ones have one plot, or two with four owners. An unsold plot isn't offered again.
 - Of equal bids, the earlier wins, and a bid that's sent again counts as new, even for the same amount. Robots bid last. Losing bids are never shown.
-- Orders can be changed after `done`, until the round closes. `raise MILE 0` cancels a raise.
+- Orders can be changed after `done`, until the round closes. A bid or a raise replaces your earlier one for that mile, and `raise MILE 0` cancels a raise.
 - Owners who tie for the most cash share the win. Statues count for nothing at the end.
 
 **Billboards**
@@ -39,8 +39,6 @@
 - A robot chooses its raises first, and then a billboard out of the cash left, if it finds one that pays. It doesn't know which plots are still to come, so it can lose one to an auction.
 
 **Boards and reports**
-- Mascots go by the order of joining: lobster, pumpkin, boot, teapot.
-- An owner's captured stretches are the miles where a traveler who gets hungry there ends up at their diner.
 - The board's list of billboards and each owner's line break after the last comma that fits in 80 columns, and the rest is indented by four spaces.
 - `report` is refused for the first of these that applies: more than one word after it, no running game, a name that no owner in the game has, and no day ended yet. So day 5's report can be read again only in an ending.
 
